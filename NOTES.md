@@ -1,0 +1,16 @@
+# Notes
+
+## Open questions about the spec
+- SPEC.md names no database. Its arrays, records and ranges are PostgreSQL's, so the rows are in the
+  default text format of PostgreSQL's `COPY`, and PostgreSQL's quoting rules come with the package.
+  The caller can change the rules of each container, but not those of the row around them.
+- SPEC.md doesn't say whether line numbers count from the start of the load or of each chunk. That
+  depends on whether the chunks are sent as one `COPY` or as one each, so there's a map for both.
+
+## Rules that must always hold
+1. What the database reads is what I wrote, however deeply it's nested.
+2. A missing value, an empty string and the word NULL are never taken for each other, at any depth.
+3. No value ends a row or the load early.
+4. A row with a ragged array or a mistyped field is rejected, and leaves nothing in the output.
+5. A chunk holds only whole rows, and each accepted row is in exactly one chunk, in order.
+6. A line number leads back to the record that the line was written from.
