@@ -1,0 +1,193 @@
+// Quotes one element of one container. An element that is itself a container gets here as text
+// that's already finished, which is how the escapes come to be applied from the inside out.
+
+// How one kind of container is written. An element is put in quotes if it's empty, if it's the
+// `missing` word in any mix of cases, or if it has one of the five marks or of `also_quoted`.
+pub data Quoting {
+  open: Ascii,
+  close: Ascii,
+  separator: Ascii = ',',
+  quote: Ascii = '"',
+  // Between quotes, this is written twice. If the format has no escape, make it the quote.
+  escape: Ascii = '\\',
+  // Between quotes, a quote is written twice if this is true, and otherwise follows an escape.
+  doubles_quotes: Bool,
+  // What's written, without quotes, for a missing element.
+  missing: Text,
+  also_quoted: Text = " \t\n\r\u{b}\u{c}",
+}
+
+// A Quoting that's known to be unambiguous, with the sets that it searches for.
+pub type Quoter { pub readonly rules: Quoting, needs_quotes: AsciiSet, needs_escape: AsciiSet }
+  claim every byte: u8 { @needs_quotes.has(byte) == @rules.is_special(byte) }
+  claim every byte: u8 {
+    @needs_escape.has(byte) == (byte == @rules.quote or byte == @rules.escape)
+  }
+  claim every byte in @rules.missing.bytes { not @rules.is_special(byte) }
+
+// Returns none if a reader could take one thing for another under these rules.
+pub fn Quoter.new(take rules: Quoting) -> Quoter? {
+  claim if result is some(quoter) { quoter.rules == old rules }
+
+  if not rules.also_quoted.is_ascii() or not rules.is_word(rules.missing) { return none }
+  if not are_distinct_marks(rules.marks()) { return none }
+
+  needs_quotes = ascii_set_where(byte => rules.is_special(byte))
+  needs_escape = ascii_set_where(byte => byte == rules.quote or byte == rules.escape)
+  Quoter { rules, needs_quotes, needs_escape }
+}
+
+// The marks that have to differ from each other.
+pub fn Quoting.marks(self) -> List<u8> {
+  var marks: List<u8> = [@open, @close, @separator, @quote]
+  if @escape != @quote { marks.push(@escape) }
+  marks
+}
+
+pub fn are_distinct_marks(marks: [u8]) -> Bool {
+  marks.all(mark => mark != 0 and marks.count(other => other == mark) == 1)
+}
+
+// Whether this can be written without quotes, as a word with a meaning of its own.
+pub fn Quoting.is_word(self, word: Str) -> Bool {
+  word.bytes.all(byte => byte != 0 and not @is_special(byte))
+}
+
+fn Quoting.is_special(self, byte: u8) -> Bool {
+  byte == @open
+    or byte == @close
+    or byte == @separator
+    or byte == @quote
+    or byte == @escape
+    or (byte < 128 and @also_quoted.has(byte))
+}
+
+pub fn Quoter.add_missing(self, edit out: List<u8>) {
+  claim out == old out + @written(none)
+
+  out.extend(@rules.missing)
+}
+
+// Takes all of `out` from `start` on as one element, and puts it in quotes if it needs them.
+pub fn Quoter.finish_element(self, edit out: List<u8>, start: Size, edit scratch: List<u8>) {
+  require start <= out.size
+  claim out == (old out)[..start] + @written((old out)[start..])
+
+  if @can_be_bare(out[start..]) { return }
+
+  scratch.clear()
+  scratch.extend(out[start..])
+  out.truncate(start)
+  out.push(@rules.quote)
+  @add_escaped(edit out, scratch)
+  out.push(@rules.quote)
+}
+
+fn Quoter.can_be_bare(self, text: [u8]) -> Bool {
+  text.size > 0
+    and text.find_in_or_end(@needs_quotes) == text.size
+    and not text.equals_no_case_ascii(@rules.missing)
+}
+
+fn Quoter.add_escaped(self, edit out: List<u8>, text: [u8]) {
+  claim out == old out + escaped(@rules, text)
+
+  var at = 0
+  loop {
+    invariant 0 <= at <= text.size and out == old out + escaped(@rules, text[..at])
+    decreases text.size - at
+
+    end = at + text[at..].find_in_or_end(@needs_escape)
+    out.extend(text[at..end])
+    prove every i in at..=end {
+      escaped(@rules, text[..i]) == escaped(@rules, text[..at]) + text[at..i]
+    }
+
+    if end == text.size { return }
+    out.push(if @rules.doubles_quotes { text[end] } else { @rules.escape })
+    out.push(text[end])
+    at = end + 1
+  }
+}
+
+// The text of an element, which is none if it's missing.
+spec fn Quoter.written(self, element: [u8]?) -> [u8] {
+  text = element else return @rules.missing.bytes
+  if @can_be_bare(text) { text } else { [@rules.quote] + escaped(@rules, text) + [@rules.quote] }
+}
+
+spec fn escaped(rules: Quoting, text: [u8]) -> [u8] {
+  last = text.last() else return []
+  escaped(rules, text[..text.size - 1]) + escaped_byte(rules, last)
+}
+
+spec fn escaped_byte(rules: Quoting, byte: u8) -> [u8] {
+  if byte == rules.quote and rules.doubles_quotes { return [rules.quote, rules.quote] }
+  if byte == rules.quote or byte == rules.escape { [rules.escape, byte] } else { [byte] }
+}
+
+// The rest of this file describes the database's side, reading from left to right.
+
+spec data Reading { text: [u8], rest: [u8] }
+
+// Reads up to and including the closing quote.
+spec fn read_quoted(rules: Quoting, input: [u8]) -> Reading {
+  first = input.first() else return Reading { text: [], rest: [] }
+  is_pair = input.size >= 2
+    and if first == rules.quote {
+      input[1] == rules.quote and (rules.doubles_quotes or rules.escape == rules.quote)
+    } else {
+      first == rules.escape
+    }
+
+  if first == rules.quote and not is_pair { return Reading { text: [], rest: input[1..] } }
+  size = if is_pair { 2 } else { 1 }
+  later = read_quoted(rules, input[size..])
+  Reading { text: [input[size - 1]] + later.text, rest: later.rest }
+}
+
+// Reads up to the first byte that means something to the container.
+spec fn read_bare(rules: Quoting, input: [u8]) -> Reading {
+  if input.size == 0 or rules.is_special(input[0]) { return Reading { text: [], rest: input } }
+  later = read_bare(rules, input[1..])
+  Reading { text: [input[0]] + later.text, rest: later.rest }
+}
+
+// Whether a reader finds `element` at the start of `input`, and is then left with `rest`.
+spec fn reads_as(rules: Quoting, input: [u8], element: [u8]?, rest: [u8]) -> Bool {
+  is_quoted = input.size > 0 and input[0] == rules.quote
+  found = if is_quoted { read_quoted(rules, input[1..]) } else { read_bare(rules, input) }
+  is_missing = not is_quoted and found.text.equals_no_case_ascii(rules.missing)
+  found.rest == rest
+    and if element is some(text) { not is_missing and found.text == text } else { is_missing }
+}
+
+// Under any rules, an element that's followed by a separator or a bracket is read back exactly. It
+// is read as missing only if it was, and the reader stops just where it ends.
+pub proof fn element_reads_back(quoter: Quoter, element: [u8]?, rest: [u8]) {
+  require rest.size > 0, quoter.rules.is_special(rest[0]), rest[0] != quoter.rules.quote
+  claim reads_as(quoter.rules, quoter.written(element) + rest, element, rest)
+
+  if element is some(text) and not quoter.can_be_bare(text) {
+    quoted_reads_back(quoter.rules, text, [quoter.rules.quote] + rest)
+  } else {
+    bare_reads_back(quoter.rules, quoter.written(element), rest)
+  }
+}
+
+proof fn bare_reads_back(rules: Quoting, text: [u8], rest: [u8]) {
+  require every byte in text { not rules.is_special(byte) }
+  require rest.size > 0, rules.is_special(rest[0])
+  claim read_bare(rules, text + rest).text == text and read_bare(rules, text + rest).rest == rest
+
+  if text.size > 0 { bare_reads_back(rules, text[1..], rest) }
+}
+
+proof fn quoted_reads_back(rules: Quoting, text: [u8], rest: [u8]) {
+  claim read_quoted(rules, escaped(rules, text) + rest).text == text + read_quoted(rules, rest).text
+  claim read_quoted(rules, escaped(rules, text) + rest).rest == read_quoted(rules, rest).rest
+
+  if text.last() is some(last) {
+    quoted_reads_back(rules, text[..text.size - 1], escaped_byte(rules, last) + rest)
+  }
+}
