@@ -1,0 +1,67 @@
+// Writes a value that isn't a container, before any quoting. What the database would refuse is
+// refused here, since there it would end the whole load.
+
+import time
+import ./values { Places, Problem, Type, Value }
+
+// The database has no year 0, and Stet's dates end with the year 9999.
+const first_moment = time.Date { year: 1, month: 1, day: 1 }.start_of_day()
+const end_of_moments = time.Date { year: 9999, month: 12, day: 31 }.start_of_day() + 24h
+
+pub fn add(edit out: List<u8>, expected: Type, value: Value) fails Problem {
+  match value {
+    :text(text) if expected is :text => {
+      if text.has(0) { fail :nul_in_text }
+      out.extend(text)
+    }
+    :boolean(flag) if expected is :boolean => out.push(if flag { 't' } else { 'f' })
+    :int(number) if largest_int(expected) is some(largest) => {
+      if not (-largest - 1 <= number <= largest) { fail :out_of_range }
+      out.extend_number(number, 10)
+    }
+    :float(number) if expected is :float64 => add_float(edit out, number)
+    :decimal(units, places) if expected is :numeric => add_decimal(edit out, units, places)
+    :bytes(bytes) if expected is :bytes => add_hex(edit out, bytes)
+    :date(date) if expected is :date => {
+      if date.year == 0 { fail :out_of_range }
+      out.extend("{date}")
+    }
+    :timestamp(moment) if expected is :timestamp => {
+      if not (first_moment <= moment < end_of_moments) { fail :out_of_range }
+      out.extend(time.format(moment))
+    }
+    else => fail values.wrong_type(expected, value)
+  }
+}
+
+// Returns none for a type that isn't an integer.
+pub table largest_int(expected: Type) -> Int? {
+  :int16 => 0x7fff
+  :int32 => 0x7fff_ffff
+  :int64 => 0x7fff_ffff_ffff_ffff
+  else   => none
+}
+
+fn add_float(edit out: List<u8>, number: F64) {
+  // Stet prints both zeros as 0.
+  if number.bits() == 1 << 63 { out.extend("-0") } else { out.extend("{number}") }
+}
+
+fn add_decimal(edit out: List<u8>, units: Int, places: Places) {
+  if units < 0 { out.push('-') }
+  start = out.size
+  out.extend("{units}".trim_prefix("-"))
+  if places == 0 { return }
+
+  for _ in out.size - start..=places { out.insert(start, '0') }
+  out.insert(out.size - places, '.')
+}
+
+fn add_hex(edit out: List<u8>, bytes: [u8]) {
+  digits = "0123456789abcdef"
+  out.extend(`\x`)
+  for byte in bytes {
+    out.push(digits[byte >> 4])
+    out.push(digits[byte & 15])
+  }
+}
