@@ -30,7 +30,7 @@ pub fn add(edit out: List<u8>, expected: Type, value: Value) fails Problem {
       if not (first_moment <= moment < end_of_moments) { fail :out_of_range }
       out.extend(time.format(moment))
     }
-    else => fail values.wrong_type(expected, value)
+    else => fail values.wrong_type(values.type_name(expected), value)
   }
 }
 

@@ -14,6 +14,10 @@ pub type Type =
   | bytes
   | date
   | timestamp
+  | record(List<Field>)
+
+// A column, or a field of a record. The name is only used in messages.
+pub data Field { name: Text, type: Type }
 
 // A value borrows its text and bytes, so making one doesn't copy them.
 pub type Value =
@@ -26,12 +30,18 @@ pub type Value =
   | bytes([u8])
   | date(time.Date)
   | timestamp(Moment)
+  | record(List<Value>)
 
 // An Int holds 18 digits in full.
 pub type Places = Int where 0 <= it <= 18
 
 // Why a row is rejected. None of these repeats the value, so they're safe to log.
-pub type Problem = wrong_type(Mismatch<Text>) | out_of_range | nul_in_text
+pub type Problem =
+  | wrong_type(Mismatch<Text>)
+  | wrong_field_count(Mismatch<Int>)
+  | out_of_range
+  | nul_in_text
+  | too_large(Int)
 
 pub data Mismatch<T> { expected: T, found: T }
 
@@ -39,17 +49,21 @@ Problem is Shown {
   fn text(self) -> Text {
     match self {
       :wrong_type(kinds) => "expected {kinds.expected}, but found {kinds.found}"
+      :wrong_field_count(counts) => {
+        "expected {counts.expected.with_noun("field", "fields")}, but found {counts.found}"
+      }
       :out_of_range => "the value is outside its type's range"
       :nul_in_text => "text can't contain a NUL character"
+      :too_large(limit) => "the row is longer than max_row_bytes, which is {limit}"
     }
   }
 }
 
-pub fn wrong_type(expected: Type, found: Value) -> Problem {
-  :wrong_type(Mismatch { expected: type_name(expected), found: kind_name(found) })
+pub fn wrong_type(expected: Str, found: Value) -> Problem {
+  :wrong_type(Mismatch { expected, found: kind_name(found) })
 }
 
-table type_name(expected: Type) -> Str {
+pub table type_name(expected: Type) -> Str {
   :text      => "text"
   :boolean   => "boolean"
   :int16     => "int16"
@@ -60,6 +74,7 @@ table type_name(expected: Type) -> Str {
   :bytes     => "bytes"
   :date      => "date"
   :timestamp => "timestamp"
+  :record(_) => "record"
 }
 
 table kind_name(value: Value) -> Str {
@@ -72,4 +87,5 @@ table kind_name(value: Value) -> Str {
   :bytes(_)      => "bytes"
   :date(_)       => "date"
   :timestamp(_)  => "timestamp"
+  :record(_)     => "record"
 }

@@ -1,0 +1,68 @@
+// Checks a value against its layout, and writes it as the text that its type's parser expects.
+// Each element is written in full and then quoted where it stands, so the innermost escapes come
+// first. The recursion follows the layout, so a value can't make it deeper than its column's type.
+
+import ./layout { FieldLayout, Layout, RecordLayout }
+import ./quoting { Quoter }
+import ./scalars
+import ./values { Mismatch, Problem, Value }
+
+// A problem, and the way to it from the value that was being written, such as `[2].name`.
+pub data Flaw { path: Text = "", problem: Problem }
+
+pub fn Flaw.inside(take self, step: Str) -> Flaw { Flaw { path: step + @path, problem: @problem } }
+
+// It keeps its buffers from one value to the next.
+pub type Encoder { max_bytes: Int, pub readonly text: List<u8> = [], scratch: List<u8> = [] }
+
+pub fn Encoder.new(max_bytes: Int) -> Encoder { Encoder { max_bytes } }
+
+// Leaves the value's text in `text`. A missing value has none, so that's for the caller to write.
+pub fn Encoder.encode(edit self, layout: Layout, value: Value) fails Flaw {
+  @text.clear()
+  @add(layout, value)
+}
+
+pub fn check_field_count(fields: [FieldLayout], found: [Value]) fails Flaw {
+  claim succeeds == (found.size == fields.size)
+
+  if found.size != fields.size {
+    fail Flaw { problem: :wrong_field_count(Mismatch { expected: fields.size, found: found.size }) }
+  }
+}
+
+fn Encoder.add(edit self, layout: Layout, value: Value) fails Flaw {
+  match layout {
+    :scalar(expected) => scalars.add(edit @text, expected, value) catch problem {
+      fail Flaw { problem }
+    }
+    :record(record) => @add_record(record, value)
+  }
+}
+
+fn Encoder.add_element(edit self, quoter: Quoter, layout: Layout, value: Value) fails Flaw {
+  if value is :missing { return quoter.add_missing(edit @text) }
+
+  start = @text.size
+  @add(layout, value)
+  quoter.finish_element(edit @text, start, edit @scratch)
+
+  // Every level can double the size, so waiting for the whole row could run out of memory.
+  if @text.size > @max_bytes { fail Flaw { problem: :too_large(@max_bytes) } }
+}
+
+fn Encoder.add_record(edit self, record: RecordLayout, value: Value) fails Flaw {
+  :record(found) = value else fail Flaw { problem: values.wrong_type("record", value) }
+  check_field_count(record.fields, found)
+
+  rules = record.quoter.rules
+  @text.push(rules.open)
+  for index, field in record.fields {
+    if index > 0 { @text.push(rules.separator) }
+    @add_element(record.quoter, field.layout, found[index]) catch flaw {
+      fail flaw.inside(".{field.name}")
+    }
+  }
+
+  @text.push(rules.close)
+}
