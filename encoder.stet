@@ -2,7 +2,7 @@
 // Each element is written in full and then quoted where it stands, so the innermost escapes come
 // first. The recursion follows the layout, so a value can't make it deeper than its column's type.
 
-import ./layout { FieldLayout, Layout, RecordLayout }
+import ./layout { ArrayLayout, FieldLayout, Layout, RecordLayout }
 import ./quoting { Quoter }
 import ./scalars
 import ./values { Mismatch, Problem, Value }
@@ -36,6 +36,10 @@ fn Encoder.add(edit self, layout: Layout, value: Value) fails Flaw {
     :scalar(expected) => scalars.add(edit @text, expected, value) catch problem {
       fail Flaw { problem }
     }
+    :array(array) => {
+      :array(items) = value else fail Flaw { problem: values.wrong_type("array", value) }
+      @add_array(array, array.dimensions, items, items)
+    }
     :record(record) => @add_record(record, value)
   }
 }
@@ -49,6 +53,40 @@ fn Encoder.add_element(edit self, quoter: Quoter, layout: Layout, value: Value) 
 
   // Every level can double the size, so waiting for the whole row could run out of memory.
   if @text.size > @max_bytes { fail Flaw { problem: :too_large(@max_bytes) } }
+}
+
+// `first` is the array's first list at this depth, which all the others have to match in size.
+fn Encoder.add_array(edit self, array: ArrayLayout, dimensions: Int, items: [Value], first: [Value])
+    fails Flaw {
+  if items.size != first.size { fail Flaw { problem: :ragged_array } }
+
+  rules = array.quoter.rules
+  @text.push(rules.open)
+  for index, item in items {
+    if index > 0 { @text.push(rules.separator) }
+    {
+      if dimensions == 1 {
+        @add_element(array.quoter, array.element, item)
+      } else {
+        @add_array(array, dimensions - 1, inner_items(item), inner_items(first[0]))
+      }
+    } catch flaw {
+      fail flaw.inside("[{index}]")
+    }
+  }
+
+  @text.push(rules.close)
+
+  // The database would refuse `{{},{}}`, or silently store it as `{}`.
+  if items.first() is some(:array([])) { fail Flaw { problem: :empty_inner_array } }
+}
+
+fn inner_items(value: Value) -> [Value] fails Flaw {
+  match value {
+    :array(items) => items
+    :missing => fail Flaw { problem: :ragged_array }
+    else => fail Flaw { problem: values.wrong_type("array", value) }
+  }
 }
 
 fn Encoder.add_record(edit self, record: RecordLayout, value: Value) fails Flaw {

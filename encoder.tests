@@ -54,3 +54,55 @@ test "quotes that double at each of 64 levels are stopped at the limit" {
 
   expect written(declared, value) fails Flaw { problem: :too_large(1000), .. }
 }
+
+fn ints(numbers: [Int]) -> Value { :array(numbers.map(number => Value.int(number))) }
+
+const grid = Type.array(:array(:int32))
+
+test "an array keeps missing, empty and NULL apart" {
+  expect written(:array(:text), :array([:missing, :text(""), :text("NULL")])) == `{NULL,"","NULL"}`
+  expect written(:array(:text), :array([])) == `{}`
+}
+
+test "the dimensions of an array aren't quoted" {
+  expect written(grid, :array([ints([1, 2]), ints([3, 4])])) == `{{1,2},{3,4}}`
+  expect written(grid, :array([])) == `{}`
+}
+
+test "arrays and records each apply their own escapes" {
+  tagged = Type.array(record_of([:array(:text)]))
+  value = Value.array([:record([:array([:text(`"`), :missing])]), :missing])
+  expect written(tagged, value) == `{"(\"{\"\"\\\\\"\"\"\",NULL}\")",NULL}`
+}
+
+test "an element type can have its own separator" {
+  boxes = Value.array([:text("(1,1),(0,0)"), :text("a;b")])
+  expect written(:array(:text_separated_by(';')), boxes) == `{(1,1),(0,0);"a;b"}`
+}
+
+test "a ragged array is refused" {
+  expect refusal(grid, :array([ints([1, 2]), ints([3])])) == "[1]: the array is ragged"
+  expect refusal(grid, :array([ints([]), ints([3])])) == "[1]: the array is ragged"
+  expect refusal(grid, :array([ints([1]), :missing])) == "[1]: the array is ragged"
+  expect refusal(grid, :array([:missing, ints([1])])) == "[0]: the array is ragged"
+
+  // Each half is rectangular, but the two differ.
+  halves = Value.array([:array([ints([1, 2])]), :array([ints([3])])])
+  expect refusal(:array(grid), halves) == "[1][0]: the array is ragged"
+}
+
+test "an array with the wrong dimensions is refused" {
+  expect refusal(grid, ints([1])) == "[0]: expected array, but found int"
+  expect refusal(:array(:int32), :array([ints([1])])) == "[0]: expected int32, but found array"
+  expect refusal(grid, :array([ints([]), ints([])])) == ": an array of empty arrays can't be stored"
+}
+
+test "types and rules that can't work are refused" {
+  six = Type.array(:array(:array(:array(grid))))
+  expect layout.of_type(six, postgres) succeeds
+  expect layout.of_type(:array(six), postgres) fails :too_many_dimensions
+  expect layout.of_type(:array(:text_separated_by('"')), postgres) fails :ambiguous_array_rules
+
+  no_word = layout.Rules { ..postgres, array: postgres.record }
+  expect layout.of_type(grid, no_word) fails :ambiguous_array_rules
+}

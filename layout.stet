@@ -4,24 +4,31 @@ import ./quoting { Quoter, Quoting }
 import ./values { Field, Type }
 
 // The quoting rules for each kind of container.
-pub data Rules { record: Quoting }
+pub data Rules { array: Quoting, record: Quoting }
 
 pub const postgres = Rules {
+  array: Quoting { open: '{', close: '}', doubles_quotes: false, missing: "NULL" },
   record: Quoting { open: '(', close: ')', doubles_quotes: true, missing: "" },
 }
 
-pub type SetupError = ambiguous_record_rules
+// PostgreSQL's limit.
+const max_dimensions = 6
+
+pub type SetupError = ambiguous_array_rules | ambiguous_record_rules | too_many_dimensions
 
 SetupError is Shown {
   fn text(self) -> Text {
     match self {
+      :too_many_dimensions => "an array can't have more than {max_dimensions} dimensions"
+      :ambiguous_array_rules => "the quoting rules for arrays are ambiguous"
       :ambiguous_record_rules => "the quoting rules for records are ambiguous"
     }
   }
 }
 
-pub type Layout = scalar(Type) | record(RecordLayout)
+pub type Layout = scalar(Type) | array(ArrayLayout) | record(RecordLayout)
 pub data FieldLayout { name: Text, layout: Layout }
+pub data ArrayLayout { dimensions: Int, element: Layout, quoter: Quoter }
 pub data RecordLayout { fields: List<FieldLayout>, quoter: Quoter }
 
 pub fn of_fields(fields: [Field], rules: Rules) -> List<FieldLayout> fails SetupError {
@@ -30,10 +37,23 @@ pub fn of_fields(fields: [Field], rules: Rules) -> List<FieldLayout> fails Setup
 
 pub fn of_type(declared: Type, rules: Rules) -> Layout fails SetupError {
   match declared {
+    :array(element) => :array(of_array(element, 1, rules))
     :record(fields) => {
       quoter = Quoter.new(rules.record) else fail :ambiguous_record_rules
       :record(RecordLayout { fields: of_fields(fields, rules), quoter })
     }
     else => :scalar(declared)
   }
+}
+
+fn of_array(element: Type, dimensions: Int, rules: Rules) -> ArrayLayout fails SetupError {
+  if dimensions > max_dimensions { fail :too_many_dimensions }
+  if element is :array(inner) { return of_array(inner, dimensions + 1, rules) }
+
+  // With no word for it, an array of one missing element would look like an empty array.
+  if rules.array.missing.is_empty() { fail :ambiguous_array_rules }
+
+  separator = if element is :text_separated_by(own) { own } else { rules.array.separator }
+  quoter = Quoter.new(Quoting { ..rules.array, separator }) else fail :ambiguous_array_rules
+  ArrayLayout { dimensions, element: of_type(element, rules), quoter }
 }

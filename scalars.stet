@@ -10,7 +10,7 @@ const end_of_moments = time.Date { year: 9999, month: 12, day: 31 }.start_of_day
 
 pub fn add(edit out: List<u8>, expected: Type, value: Value) fails Problem {
   match value {
-    :text(text) if expected is :text => {
+    :text(text) if expected is :text | :text_separated_by(_) => {
       if text.has(0) { fail :nul_in_text }
       out.extend(text)
     }

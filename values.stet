@@ -14,6 +14,10 @@ pub type Type =
   | bytes
   | date
   | timestamp
+  // Text for a type whose arrays have their own separator, such as ';' for PostgreSQL's box.
+  | text_separated_by(Ascii)
+  // An array of arrays is one array with two dimensions, so it has to be rectangular.
+  | array(Type)
   | record(List<Field>)
 
 // A column, or a field of a record. The name is only used in messages.
@@ -30,6 +34,7 @@ pub type Value =
   | bytes([u8])
   | date(time.Date)
   | timestamp(Moment)
+  | array(List<Value>)
   | record(List<Value>)
 
 // An Int holds 18 digits in full.
@@ -39,6 +44,8 @@ pub type Places = Int where 0 <= it <= 18
 pub type Problem =
   | wrong_type(Mismatch<Text>)
   | wrong_field_count(Mismatch<Int>)
+  | ragged_array
+  | empty_inner_array
   | out_of_range
   | nul_in_text
   | too_large(Int)
@@ -52,6 +59,8 @@ Problem is Shown {
       :wrong_field_count(counts) => {
         "expected {counts.expected.with_noun("field", "fields")}, but found {counts.found}"
       }
+      :ragged_array => "the array is ragged"
+      :empty_inner_array => "an array of empty arrays can't be stored"
       :out_of_range => "the value is outside its type's range"
       :nul_in_text => "text can't contain a NUL character"
       :too_large(limit) => "the row is longer than max_row_bytes, which is {limit}"
@@ -64,17 +73,19 @@ pub fn wrong_type(expected: Str, found: Value) -> Problem {
 }
 
 pub table type_name(expected: Type) -> Str {
-  :text      => "text"
-  :boolean   => "boolean"
-  :int16     => "int16"
-  :int32     => "int32"
-  :int64     => "int64"
-  :float64   => "float64"
-  :numeric   => "numeric"
-  :bytes     => "bytes"
-  :date      => "date"
-  :timestamp => "timestamp"
-  :record(_) => "record"
+  :text                 => "text"
+  :boolean              => "boolean"
+  :int16                => "int16"
+  :int32                => "int32"
+  :int64                => "int64"
+  :float64              => "float64"
+  :numeric              => "numeric"
+  :bytes                => "bytes"
+  :date                 => "date"
+  :timestamp            => "timestamp"
+  :text_separated_by(_) => "text"
+  :array(_)             => "array"
+  :record(_)            => "record"
 }
 
 table kind_name(value: Value) -> Str {
@@ -87,5 +98,6 @@ table kind_name(value: Value) -> Str {
   :bytes(_)      => "bytes"
   :date(_)       => "date"
   :timestamp(_)  => "timestamp"
+  :array(_)      => "array"
   :record(_)     => "record"
 }
