@@ -2,10 +2,11 @@
 // Each element is written in full and then quoted where it stands, so the innermost escapes come
 // first. The recursion follows the layout, so a value can't make it deeper than its column's type.
 
-import ./layout { ArrayLayout, FieldLayout, Layout, RecordLayout }
+import ./layout { ArrayLayout, FieldLayout, Layout, RangeLayout, RecordLayout }
 import ./quoting { Quoter }
+import ./ranges
 import ./scalars
-import ./values { Mismatch, Problem, Value }
+import ./values { Bound, Mismatch, Problem, Value }
 
 // A problem, and the way to it from the value that was being written, such as `[2].name`.
 pub data Flaw { path: Text = "", problem: Problem }
@@ -41,6 +42,7 @@ fn Encoder.add(edit self, layout: Layout, value: Value) fails Flaw {
       @add_array(array, array.dimensions, items, items)
     }
     :record(record) => @add_record(record, value)
+    :range(range) => @add_range(range, value)
   }
 }
 
@@ -103,4 +105,32 @@ fn Encoder.add_record(edit self, record: RecordLayout, value: Value) fails Flaw 
   }
 
   @text.push(rules.close)
+}
+
+fn Encoder.add_range(edit self, range: RangeLayout, value: Value) fails Flaw {
+  rules = range.rules
+  if value is :empty_range { return @text.extend(rules.empty) }
+  :range(lower, upper) = value else fail Flaw { problem: values.wrong_type("range", value) }
+
+  @text.push(if lower is :inclusive(_) { rules.bounds.open } else { rules.open_exclusive })
+  @add_bound(range, lower) catch flaw { fail flaw.inside(".lower") }
+  @text.push(rules.bounds.separator)
+  @add_bound(range, upper) catch flaw { fail flaw.inside(".upper") }
+  @text.push(if upper is :inclusive(_) { rules.bounds.close } else { rules.close_exclusive })
+
+  if range.bound is :scalar(bound_type)
+      and ranges.problem(bound_type, lower, upper) is some(problem) {
+    fail Flaw { problem }
+  }
+}
+
+fn Encoder.add_bound(edit self, range: RangeLayout, bound: Bound) fails Flaw {
+  match bound {
+    :unbounded => range.quoter.add_missing(edit @text)
+    :inclusive(value) | :exclusive(value) => {
+      // It would be read as unbounded, which turns "unknown" into "forever".
+      if value is :missing { fail Flaw { problem: :missing_bound } }
+      @add_element(range.quoter, range.bound, value)
+    }
+  }
 }

@@ -106,3 +106,60 @@ test "types and rules that can't work are refused" {
   no_word = layout.Rules { ..postgres, array: postgres.record }
   expect layout.of_type(grid, no_word) fails :ambiguous_array_rules
 }
+
+fn between(lower: Value, upper: Value) -> Value { :range(:inclusive(lower), :exclusive(upper)) }
+
+test "a range shows which bounds it includes" {
+  numbers = Type.range(:int32)
+  expect written(numbers, between(:int(1), :int(5))) == "[1,5)"
+  expect written(numbers, :range(:exclusive(:int(1)), :inclusive(:int(5)))) == "(1,5]"
+  expect written(numbers, :range(:unbounded, :unbounded)) == "(,)"
+  expect written(numbers, :empty_range) == "empty"
+}
+
+test "a range keeps unbounded, empty and NULL apart" {
+  words = Type.range(:text)
+  expect written(words, :range(:inclusive(:text("")), :unbounded)) == `["",)`
+  expect written(words, between(:text("NULL"), :text("empty"))) == `[NULL,empty)`
+}
+
+test "a bound with any of the four brackets is quoted" {
+  bracket = each("(", ")", "[", "]")
+  expect written(:range(:text), :range(:unbounded, :exclusive(:text(bracket))))
+    == "(,\"{bracket}\")"
+}
+
+test "a range is quoted inside an array" {
+  spans = Value.array([between(:int(1), :int(2)), :empty_range, :missing])
+  expect written(:array(:range(:int64)), spans) == `{"[1,2)",empty,NULL}`
+}
+
+test "a range with a bad bound is refused" {
+  numbers = Type.range(:int32)
+  expect refusal(numbers, :int(1)) == ": expected range, but found int"
+  expect refusal(numbers, between(:int(1), :text("2"))) == ".upper: expected int32, but found text"
+  expect written(numbers, between(:missing, :int(1))) fails Flaw {
+    path: ".lower",
+    problem: :missing_bound,
+  }
+
+  expect written(numbers, between(:int(2), :int(1))) fails Flaw { problem: :reversed_range, .. }
+}
+
+test "ambiguous rules for ranges are refused" {
+  range = each(
+    layout.RangeQuoting { ..postgres.range, open_exclusive: '[' },
+    layout.RangeQuoting { ..postgres.range, close_exclusive: ',' },
+    layout.RangeQuoting { ..postgres.range, empty: "" },
+    layout.RangeQuoting { ..postgres.range, empty: "(,)" },
+    layout.RangeQuoting {
+      ..postgres.range,
+      bounds: quoting.Quoting { ..postgres.range.bounds, missing: ")" },
+    },
+  )
+
+  expect layout.of_type(:range(:text), layout.Rules {
+    ..postgres,
+    range,
+  }) fails :ambiguous_range_rules
+}

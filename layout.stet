@@ -4,17 +4,36 @@ import ./quoting { Quoter, Quoting }
 import ./values { Field, Type }
 
 // The quoting rules for each kind of container.
-pub data Rules { array: Quoting, record: Quoting }
+pub data Rules { array: Quoting, record: Quoting, range: RangeQuoting }
+
+pub data RangeQuoting {
+  // Its brackets are for inclusive bounds, and its `missing` is written where there's no bound.
+  bounds: Quoting,
+  open_exclusive: Ascii,
+  close_exclusive: Ascii,
+  // What's written for the whole of an empty range.
+  empty: Text,
+}
 
 pub const postgres = Rules {
   array: Quoting { open: '{', close: '}', doubles_quotes: false, missing: "NULL" },
   record: Quoting { open: '(', close: ')', doubles_quotes: true, missing: "" },
+  range: RangeQuoting {
+    bounds: Quoting { open: '[', close: ']', doubles_quotes: true, missing: "" },
+    open_exclusive: '(',
+    close_exclusive: ')',
+    empty: "empty",
+  },
 }
 
 // PostgreSQL's limit.
 const max_dimensions = 6
 
-pub type SetupError = ambiguous_array_rules | ambiguous_record_rules | too_many_dimensions
+pub type SetupError =
+  | ambiguous_array_rules
+  | ambiguous_record_rules
+  | ambiguous_range_rules
+  | too_many_dimensions
 
 SetupError is Shown {
   fn text(self) -> Text {
@@ -22,14 +41,16 @@ SetupError is Shown {
       :too_many_dimensions => "an array can't have more than {max_dimensions} dimensions"
       :ambiguous_array_rules => "the quoting rules for arrays are ambiguous"
       :ambiguous_record_rules => "the quoting rules for records are ambiguous"
+      :ambiguous_range_rules => "the quoting rules for ranges are ambiguous"
     }
   }
 }
 
-pub type Layout = scalar(Type) | array(ArrayLayout) | record(RecordLayout)
+pub type Layout = scalar(Type) | array(ArrayLayout) | record(RecordLayout) | range(RangeLayout)
 pub data FieldLayout { name: Text, layout: Layout }
 pub data ArrayLayout { dimensions: Int, element: Layout, quoter: Quoter }
 pub data RecordLayout { fields: List<FieldLayout>, quoter: Quoter }
+pub data RangeLayout { bound: Layout, rules: RangeQuoting, quoter: Quoter }
 
 pub fn of_fields(fields: [Field], rules: Rules) -> List<FieldLayout> fails SetupError {
   fields.map(field => FieldLayout { name: field.name, layout: of_type(field.type, rules) })
@@ -42,6 +63,7 @@ pub fn of_type(declared: Type, rules: Rules) -> Layout fails SetupError {
       quoter = Quoter.new(rules.record) else fail :ambiguous_record_rules
       :record(RecordLayout { fields: of_fields(fields, rules), quoter })
     }
+    :range(bound) => :range(of_range(bound, rules))
     else => :scalar(declared)
   }
 }
@@ -56,4 +78,20 @@ fn of_array(element: Type, dimensions: Int, rules: Rules) -> ArrayLayout fails S
   separator = if element is :text_separated_by(own) { own } else { rules.array.separator }
   quoter = Quoter.new(Quoting { ..rules.array, separator }) else fail :ambiguous_array_rules
   ArrayLayout { dimensions, element: of_type(element, rules), quoter }
+}
+
+fn of_range(bound: Type, rules: Rules) -> RangeLayout fails SetupError {
+  range = rules.range
+  var bounds = copy range.bounds
+  bounds.also_quoted.push(range.open_exclusive)
+  bounds.also_quoted.push(range.close_exclusive)
+
+  var marks = bounds.marks()
+  marks.push(range.open_exclusive)
+  marks.push(range.close_exclusive)
+  if not quoting.are_distinct_marks(marks) { fail :ambiguous_range_rules }
+  if range.empty.is_empty() or not bounds.is_word(range.empty) { fail :ambiguous_range_rules }
+
+  quoter = Quoter.new(bounds) else fail :ambiguous_range_rules
+  RangeLayout { bound: of_type(bound, rules), rules: range, quoter }
 }

@@ -19,6 +19,7 @@ pub type Type =
   // An array of arrays is one array with two dimensions, so it has to be rectangular.
   | array(Type)
   | record(List<Field>)
+  | range(Type)
 
 // A column, or a field of a record. The name is only used in messages.
 pub data Field { name: Text, type: Type }
@@ -36,6 +37,10 @@ pub type Value =
   | timestamp(Moment)
   | array(List<Value>)
   | record(List<Value>)
+  | range(Bound, Bound)
+  | empty_range
+
+pub type Bound = unbounded | inclusive(Value) | exclusive(Value)
 
 // An Int holds 18 digits in full.
 pub type Places = Int where 0 <= it <= 18
@@ -46,6 +51,8 @@ pub type Problem =
   | wrong_field_count(Mismatch<Int>)
   | ragged_array
   | empty_inner_array
+  | missing_bound
+  | reversed_range
   | out_of_range
   | nul_in_text
   | too_large(Int)
@@ -61,6 +68,8 @@ Problem is Shown {
       }
       :ragged_array => "the array is ragged"
       :empty_inner_array => "an array of empty arrays can't be stored"
+      :missing_bound => "a bound can't be missing, though it can be unbounded"
+      :reversed_range => "the lower bound is above the upper bound"
       :out_of_range => "the value is outside its type's range"
       :nul_in_text => "text can't contain a NUL character"
       :too_large(limit) => "the row is longer than max_row_bytes, which is {limit}"
@@ -86,6 +95,7 @@ pub table type_name(expected: Type) -> Str {
   :text_separated_by(_) => "text"
   :array(_)             => "array"
   :record(_)            => "record"
+  :range(_)             => "range"
 }
 
 table kind_name(value: Value) -> Str {
@@ -100,4 +110,6 @@ table kind_name(value: Value) -> Str {
   :timestamp(_)  => "timestamp"
   :array(_)      => "array"
   :record(_)     => "record"
+  :range(_, _)   => "range"
+  :empty_range   => "range"
 }

@@ -1,0 +1,36 @@
+import time
+
+fn expect_in_order(bound_type: Type, low: Value, high: Value) {
+  expect problem(bound_type, :inclusive(low), :exclusive(high)) is none
+  expect problem(bound_type, :inclusive(low), :inclusive(low)) is none
+  expect problem(bound_type, :exclusive(high), :exclusive(high)) is none
+  expect problem(bound_type, :inclusive(high), :exclusive(low)) == :reversed_range
+  expect problem(bound_type, :exclusive(high), :inclusive(low)) == :reversed_range
+}
+
+test "bounds may be equal, but not reversed" {
+  expect_in_order(:boolean, :boolean(false), :boolean(true))
+  expect_in_order(:int32, :int(9), :int(10))
+  expect_in_order(:float64, :float(-0.5), :float(0.0))
+  expect_in_order(:float64, :float(F64.infinity()), :float(0.0 / 0.0))
+  expect_in_order(:numeric, :decimal(199, 2), :decimal(2, 0))
+  expect_in_order(:numeric, :decimal(Int.min_value(), 0), :decimal(Int.min_value(), 18))
+  expect_in_order(:bytes, :bytes([1, 255]), :bytes([2]))
+  expect_in_order(:timestamp, :timestamp(Moment.epoch()), :timestamp(Moment.epoch() + 1us))
+
+  new_year = time.Date { year: 2027, month: 1, day: 1 }
+  expect_in_order(:date, :date(time.Date { year: 2026, month: 12, day: 31 }), :date(new_year))
+}
+
+test "the order of text is left to the database" {
+  expect problem(:text, :inclusive(:text("a")), :inclusive(:text("B"))) is none
+}
+
+test "an integer range can't need a bound past the largest integer" {
+  largest = Value.int(2147483647)
+  expect problem(:int32, :unbounded, :inclusive(largest)) == :out_of_range
+  expect problem(:int32, :exclusive(largest), :unbounded) == :out_of_range
+  expect problem(:int32, :inclusive(largest), :exclusive(largest)) is none
+  expect problem(:int16, :unbounded, :inclusive(:int(32767))) is none
+  expect problem(:int64, :unbounded, :inclusive(largest)) is none
+}
