@@ -1,0 +1,68 @@
+// Writes one row as one line, apart from the output, so that a flaw in its last field can't leave
+// the first ones behind.
+
+import ./copy_text
+import ./encoder { Encoder, Flaw }
+import ./layout { FieldLayout }
+import ./values { Value }
+
+pub type RowWriter {
+  pub readonly columns: List<FieldLayout>,
+  max_bytes: Int,
+  encoder: Encoder,
+  pub readonly line: List<u8> = [],
+}
+
+pub fn RowWriter.new(take columns: List<FieldLayout>, max_bytes: Int) -> RowWriter {
+  RowWriter { columns, max_bytes, encoder: Encoder.new(max_bytes) }
+}
+
+// Leaves the row in `line`, which means nothing after a failure.
+pub fn RowWriter.write(edit self, values: [Value]) fails Flaw {
+  claim if succeeds { is_row(@line, @columns.size) and @line.size <= @max_bytes }
+
+  encoder.check_field_count(@columns, values)
+  @line.clear()
+  for index, column in @columns {
+    invariant has_fields(@line, index)
+
+    value = values[index]
+    if value is :missing {
+      add_field(edit @line, index, none)
+    } else {
+      @encoder.encode(column.layout, value) catch flaw { fail flaw.inside(column.name) }
+      add_field(edit @line, index, @encoder.text[..])
+    }
+  }
+
+  @line.push('\n')
+  if @line.size > @max_bytes { fail Flaw { problem: :too_large(@max_bytes) } }
+}
+
+fn add_field(edit line: List<u8>, index: Size, field: [u8]?) {
+  proved require has_fields(line, index)
+  claim has_fields(line, index + 1)
+
+  if index > 0 {
+    proof copy_text.joining_stays_in_row(line, ['\t'])
+    line.push('\t')
+  }
+
+  if field is some(text) {
+    proof copy_text.field_ends_nothing(text)
+    proof copy_text.joining_stays_in_row(line, copy_text.escaped(text))
+    copy_text.add_field(edit line, text)
+  } else {
+    proof copy_text.joining_stays_in_row(line, ['\\', 'N'])
+    copy_text.add_missing_field(edit line)
+  }
+}
+
+// Whether a database reads this as exactly one row of that many fields, and then carries on.
+pub spec fn is_row(line: [u8], field_count: Int) -> Bool {
+  line.size > 0 and line[line.size - 1] == '\n' and has_fields(line[..line.size - 1], field_count)
+}
+
+spec fn has_fields(text: [u8], field_count: Int) -> Bool {
+  copy_text.stays_in_row(text) and text.count(byte => byte == '\t') == max(field_count - 1, 0)
+}

@@ -1,0 +1,37 @@
+import ./values { Field, Type }
+
+fn line_of(types: [Type], row: [Value], max_bytes: Int = 1000) -> Text {
+  columns = List.filled_by(types.size, i => Field { name: "c{i}", type: types[i] })
+  var writer = RowWriter.new(layout.of_fields(columns, layout.postgres), max_bytes)
+  writer.write(row)
+  writer.line.utf8_lossy()
+}
+
+test "a row keeps missing, empty and NULL apart" {
+  row: List<Value> = [:missing, :text(""), :text("NULL"), :text(`\N`)]
+  expect line_of([:text, :text, :text, :text], row) == "\\N\t\tNULL\t\\\\N\n"
+}
+
+test "the row's escapes come after the container's" {
+  row: List<Value> = [:array([:text("a\tb\\")]), :bytes([1])]
+  expect line_of([:array(:text), :bytes], row) == `{"a\tb\\\\"}` + "\t" + `\\x01` + "\n"
+}
+
+test "a lone field can't be the end marker" {
+  expect line_of([:text], [:text(`\.`)]) == `\\.` + "\n"
+  expect line_of([:text], [:text("")]) == "\n"
+}
+
+test "a flaw's path starts with its column" {
+  expect line_of(
+    [:text, :array(:int16)],
+    [:text("a"), :array([:int(1), :int(40_000)])],
+  ) fails Flaw { path: "c1[1]", problem: :out_of_range }
+
+  expect line_of([:text], []) fails Flaw { path: "", problem: :wrong_field_count(_) }
+}
+
+test "the size limit counts the escapes and the newline" {
+  expect line_of([:text], [:text("a\n")], max_bytes: 4) == "a\\n\n"
+  expect line_of([:text], [:text("a\n")], max_bytes: 3) fails Flaw { problem: :too_large(3), .. }
+}
