@@ -117,3 +117,12 @@ pub proof fn joining_stays_in_row(a: [u8], b: [u8]) {
     joining_stays_in_row(a[if first == '\\' { 2 } else { 1 }..], b)
   }
 }
+
+pub proof fn has_no_line_break(input: [u8]) {
+  require stays_in_row(input)
+  claim not input.has('\n') and not input.has('\r')
+
+  if input.first() is some(first) {
+    has_no_line_break(input[if first == '\\' { 2 } else { 1 }..])
+  }
+}

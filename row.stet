@@ -66,3 +66,10 @@ pub spec fn is_row(line: [u8], field_count: Int) -> Bool {
 spec fn has_fields(text: [u8], field_count: Int) -> Bool {
   copy_text.stays_in_row(text) and text.count(byte => byte == '\t') == max(field_count - 1, 0)
 }
+
+pub proof fn has_one_newline(line: [u8], field_count: Int) {
+  require is_row(line, field_count)
+  claim line.count(byte => byte == '\n') == 1
+
+  copy_text.has_no_line_break(line[..line.size - 1])
+}

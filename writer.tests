@@ -1,0 +1,83 @@
+const columns: List<Field> = [
+  Field { name: "word", type: :text },
+  Field { name: "grid", type: :array(:array(:int32)) },
+]
+
+fn text_of(chunk: Chunk?) -> Text { (chunk else panic("expected a chunk")).bytes.utf8_lossy() }
+
+test "a rejected row leaves no text, and the next row is written as usual" {
+  var writer = Writer.new(columns)
+  ragged = Value.array([:array([:int(1)]), :array([])])
+  expect writer.add([:text("a"), :missing]) is none
+  expect writer.add([:text("b"), ragged]) fails Rejection {
+    source: 1,
+    path: "grid[1]",
+    problem: :ragged_array,
+  }
+
+  expect writer.add([:text("c"), :array([])]) is none
+  expect text_of(writer.flush()) == "a\t\\N\nc\t\{}\n"
+  expect writer.lines.source_of(2) == 2
+  expect writer.flush() is none
+}
+
+test "a chunk is filled exactly to its limit, and a longer row gets its own" {
+  var writer = Writer.new(columns[..1], Options { max_chunk_bytes: 4 })
+  expect writer.add([:text("a")]) is none
+  expect writer.add([:text("b")]) is none
+  expect text_of(writer.add([:text("longer")])) == "a\nb\n"
+  expect text_of(writer.add([:text("")])) == "longer\n"
+  expect text_of(writer.flush()) == "\n"
+}
+
+test "a rejection says where and why" {
+  expect "{Rejection { source: 3, path: "grid[1]", problem: :ragged_array }}"
+    == "record 3, at grid[1]: the array is ragged"
+
+  expect "{Rejection { source: 0, path: "", problem: :too_large(9) }}"
+    == "record 0: the row is longer than max_row_bytes, which is 9"
+}
+
+type Padding = u8 where it < 12
+type Step = good(Padding) | bad | flush
+
+test "every good record is in one chunk, on the line that maps to it" (
+  steps: List<Step>,
+  limit: u8,
+) {
+  max_chunk_bytes = Int(limit) % 40
+  var writer = Writer.new(columns, Options { max_chunk_bytes })
+  var chunks = List<Chunk>(), expected = List<(Int, Text)>(), source = 0
+  for step in steps + [Step.flush] {
+    chunk = match step {
+      :good(padding) => {
+        word = "{source}" + "x".repeat(padding)
+        expected.push((source, "{word}\t\\N"))
+        writer.add([:text(word), :missing])
+      }
+      :bad => {
+        expect writer.add([:text("partial"), :array([:array([:int(1), :text("2")])])]) fails _
+        none
+      }
+      :flush => writer.flush()
+    }
+
+    if step is not :flush { source += 1 }
+    if chunk is some(full) { chunks.push(full) }
+  }
+
+  var line = 0
+  for chunk in chunks {
+    rows = chunk.bytes.lines()
+    expect rows.size == chunk.lines.line_count and chunk.bytes.ends_with("\n")
+    expect chunk.bytes.size <= max_chunk_bytes or rows.size == 1
+    for index, written in rows {
+      (record, text) = expected[line]
+      line += 1
+      expect written == text.bytes
+      expect chunk.lines.source_of(index + 1) == record and writer.lines.source_of(line) == record
+    }
+  }
+
+  expect line == expected.size and line == writer.lines.line_count
+}
