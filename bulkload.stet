@@ -5,6 +5,7 @@
 
 pub module
 
+import ./conversions
 import ./layout
 import ./line_map
 import ./quoting
@@ -18,6 +19,7 @@ pub type Field = values.Field
 pub type Type = values.Type
 pub type Value = values.Value
 pub type Bound = values.Bound
+pub trait ToValue = conversions.ToValue
 pub type Options = writer.Options
 pub type Rules = layout.Rules
 pub type Quoting = quoting.Quoting
@@ -67,3 +69,10 @@ pub fn write<Record: Any, E>(
   if take output.flush() is some(chunk) { chunks.push(chunk) }
   Load { chunks, lines: output.lines, rejections }
 }
+
+// Converts text, a Bool, an Int, an F64, a date or a Moment. A List becomes an array, none becomes
+// `:missing`, and a type of your own can join in by meeting ToValue.
+pub fn value<T: ToValue>(item: T) -> Value { item.to_value() }
+
+// Converts an amount of a Decimal type, for a numeric column.
+pub fn decimal<D: Decimal>(amount: D) -> Value { :decimal(amount.units, D.places) }

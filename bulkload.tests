@@ -1,3 +1,5 @@
+import time
+
 data Reading { sensor: Text, level: Int }
 
 const columns: List<Field> = [
@@ -58,4 +60,18 @@ data Unreadable {}
 
 test "the caller's own failure is passed on" {
   expect write(columns, [0], _ => fail Unreadable {}) fails Unreadable {}
+}
+
+type Usd = Decimal(2)
+
+test "ordinary values are converted" {
+  words: List<Text?> = ["a", none]
+  grid: List<List<Int>> = [[1], [2]]
+  day = time.Date { year: 2027, month: 1, day: 8 }
+  price: Usd = 12.50
+  expect value(words) == :array([:text("a"), :missing])
+  expect value(grid) == :array([:array([:int(1)]), :array([:int(2)])])
+  expect value("b") == :text("b") and value(true) == :boolean(true) and value(0.5) == :float(0.5)
+  expect value(day) == :date(day) and value(Moment.epoch()) == :timestamp(Moment.epoch())
+  expect decimal(price) == :decimal(1250, 2)
 }
