@@ -103,6 +103,12 @@ test "types and rules that can't work are refused" {
   expect layout.of_type(:array(six), postgres) fails :too_many_dimensions
   expect layout.of_type(:array(:text_separated_by('"')), postgres) fails :ambiguous_array_rules
 
+  record = quoting.Quoting { ..postgres.record, separator: ')' }
+  expect layout.of_type(record_of([]), layout.Rules {
+    ..postgres,
+    record,
+  }) fails :ambiguous_record_rules
+
   no_word = layout.Rules { ..postgres, array: postgres.record }
   expect layout.of_type(grid, no_word) fails :ambiguous_array_rules
 }
