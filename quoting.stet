@@ -165,7 +165,10 @@ spec fn reads_as(rules: Quoting, input: [u8], element: [u8]?, rest: [u8]) -> Boo
 // Under any rules, an element that's followed by a separator or a bracket is read back exactly. It
 // is read as missing only if it was, and the reader stops just where it ends.
 pub proof fn element_reads_back(quoter: Quoter, element: [u8]?, rest: [u8]) {
-  require rest.size > 0, quoter.rules.is_special(rest[0]), rest[0] != quoter.rules.quote
+  require rest.size > 0, rest[0] != quoter.rules.quote
+  require rest[0] == quoter.rules.separator
+    or rest[0] == quoter.rules.close
+    or quoter.rules.is_special(rest[0])
   claim reads_as(quoter.rules, quoter.written(element) + rest, element, rest)
 
   if element is some(text) and not quoter.can_be_bare(text) {
