@@ -14,3 +14,15 @@
 4. A row with a ragged array or a mistyped field is rejected, and leaves nothing in the output.
 5. A chunk holds only whole rows, and each accepted row is in exactly one chunk, in order.
 6. A line number leads back to the record that the line was written from.
+
+## Other rules
+- A value is never converted: an `:int` in a float64, numeric or text column is a mistyped field.
+- An array has the dimensions that its type declares, six at most. An empty list fits any of them.
+- A missing row of a two-dimensional array makes it ragged. A missing element doesn't.
+- Dates and timestamps have to be in the years 1 to 9999. Timestamps are written in UTC.
+- A range of int32 or int64 can't end by including the type's largest value, or start by excluding
+  it, since PostgreSQL would add 1 to it.
+- Equal bounds are accepted, and NaN is above every other float, as in PostgreSQL.
+- A rejection names only the first problem in its row, and never repeats the value.
+- Only the quoting rules of containers that the columns use are checked.
+- There may be no columns, and then each row is an empty line. No chunk is ever empty.
