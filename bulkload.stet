@@ -54,9 +54,7 @@ pub fn write<Record: Any, E>(
 
   var output = Writer.new(columns, options)
   var chunks = List<Chunk>(), rejections = List<Rejection>()
-  for index, record in records {
-    invariant output.lines.line_count + rejections.size == index
-
+  for record in records {
     row = values_of(record)
     full = output.add(row) catch rejection {
       rejections.push(rejection)

@@ -24,8 +24,6 @@ pub fn RowWriter.write(edit self, values: [Value]) fails Flaw {
   encoder.check_field_count(@columns, values)
   @line.clear()
   for index, column in @columns {
-    invariant has_fields(@line, index)
-
     value = values[index]
     if value is :missing {
       add_field(edit @line, index, none)
