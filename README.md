@@ -1,7 +1,7 @@
 # bulkload
 
 A Stet package that writes typed rows as the text that PostgreSQL's `COPY … FROM STDIN` reads. Arrays,
-records and ranges can be nested to any depth, and each level gets its own quotes and escapes. You
+records and ranges can be nested in each other, and each level gets its own quotes and escapes. You
 get back chunks of whole rows, a map from line numbers to your records, and the reason for each
 record that was left out.
 
