@@ -14,6 +14,7 @@
 4. A row with a ragged array or a mistyped field is rejected, and leaves nothing in the output.
 5. A chunk holds only whole rows, and each accepted row is in exactly one chunk, in order.
 6. A line number leads back to the record that the line was written from.
+7. Writing or rejecting a row takes at most a few times `max_row_bytes` in memory.
 
 ## Other rules
 - A value is never converted: an `:int` in a float64, numeric or text column is a mistyped field.
@@ -23,6 +24,7 @@
 - A range of int32 or int64 can't end by including the type's largest value, or start by excluding
   it, since PostgreSQL would add 1 to it.
 - Equal bounds are accepted, and NaN is above every other float, as in PostgreSQL.
-- A rejection names only the first problem in its row, and never repeats the value.
+- A rejection names only the first problem in its row, and never repeats the value. A row is
+  `:too_large` as soon as it's known to pass the limit, so a wrong value after that isn't found.
 - Only the quoting rules of containers that the columns use are checked.
 - There may be no columns, and then each row is an empty line. No chunk is ever empty.

@@ -32,6 +32,23 @@ pub fn check_field_count(fields: [FieldLayout], found: [Value]) fails Flaw {
   }
 }
 
+pub fn check_size(size: Int, max_bytes: Int) fails Flaw {
+  if size > max_bytes { fail Flaw { problem: :too_large(max_bytes) } }
+}
+
+// A value's text is at least this long. It covers the kinds of text that have no limit and are
+// written in one piece, so that those can be refused before they're copied.
+pub fn least_size(layout: Layout, value: Value) -> Size {
+  match value {
+    :text(text) if layout is :scalar(:text | :text_separated_by(_)) => text.size
+    :bytes(bytes) if layout is :scalar(:bytes) => 2 * bytes.size
+    :empty_range if layout is :range(range) => range.rules.empty.size
+    else => 0
+  }
+}
+
+fn Encoder.check_room(self, size: Size) fails Flaw { check_size(@text.size + size, @max_bytes) }
+
 fn Encoder.add(edit self, layout: Layout, value: Value) fails Flaw {
   match layout {
     :scalar(expected) => scalars.add(edit @text, expected, value) catch problem {
@@ -47,20 +64,27 @@ fn Encoder.add(edit self, layout: Layout, value: Value) fails Flaw {
 }
 
 fn Encoder.add_element(edit self, quoter: Quoter, layout: Layout, value: Value) fails Flaw {
-  if value is :missing { return quoter.add_missing(edit @text) }
+  if value is :missing {
+    @check_room(quoter.rules.missing.size)
+    return quoter.add_missing(edit @text)
+  }
 
+  @check_room(least_size(layout, value))
   start = @text.size
   @add(layout, value)
   quoter.finish_element(edit @text, start, edit @scratch)
 
   // Every level can double the size, so waiting for the whole row could run out of memory.
-  if @text.size > @max_bytes { fail Flaw { problem: :too_large(@max_bytes) } }
+  @check_room(0)
 }
 
 // `first` is the array's first list at this depth, which all the others have to match in size.
 fn Encoder.add_array(edit self, array: ArrayLayout, dimensions: Int, items: [Value], first: [Value])
     fails Flaw {
   if items.size != first.size { fail Flaw { problem: :ragged_array } }
+
+  // A long list of empty lists has no element that would stop it.
+  @check_room(0)
 
   rules = array.quoter.rules
   @text.push(rules.open)

@@ -169,3 +169,19 @@ test "ambiguous rules for ranges are refused" {
     range,
   }) fails :ambiguous_range_rules
 }
+
+test "an array is stopped at the limit, whatever its items are" {
+  long = "a".repeat(2000)
+  (declared, item) = each(
+    (Type.text, Value.missing),
+    (Type.text, Value.text(long)),
+    (Type.bytes, Value.bytes(long.bytes)),
+    (Type.array(:text), Value.array([])),
+  )
+
+  var encoder = Encoder.new(100)
+  array = layout.of_type(:array(declared), postgres)
+  items = Value.array(List.filled(1000, item))
+  expect encoder.encode(array, items) fails Flaw { problem: :too_large(100), .. }
+  expect encoder.text.size <= 110
+}

@@ -28,13 +28,17 @@ pub fn RowWriter.write(edit self, values: [Value]) fails Flaw {
     if value is :missing {
       add_field(edit @line, index, none)
     } else {
+      encoder.check_size(@line.size + encoder.least_size(column.layout, value), @max_bytes)
       @encoder.encode(column.layout, value) catch flaw { fail flaw.inside(column.name) }
       add_field(edit @line, index, @encoder.text[..])
     }
+
+    // Each column may be within the limit, while all of them together are many times over it.
+    encoder.check_size(@line.size, @max_bytes)
   }
 
   @line.push('\n')
-  if @line.size > @max_bytes { fail Flaw { problem: :too_large(@max_bytes) } }
+  encoder.check_size(@line.size, @max_bytes)
 }
 
 fn add_field(edit line: List<u8>, index: Size, field: [u8]?) {

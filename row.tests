@@ -35,3 +35,21 @@ test "the size limit counts the escapes and the newline" {
   expect line_of([:text], [:text("a\n")], max_bytes: 4) == "a\\n\n"
   expect line_of([:text], [:text("a\n")], max_bytes: 3) fails Flaw { problem: :too_large(3), .. }
 }
+
+test "a wide row is rejected as soon as it's too long" {
+  columns = List.filled(1000, Field { name: "c", type: :array(:text) })
+  var writer = RowWriter.new(layout.of_fields(columns, layout.postgres), 100)
+  value = each(Value.missing, :array([:text(`"`)]))
+  expect writer.write(List.filled(1000, value)) fails Flaw { path: "", problem: :too_large(100) }
+  expect writer.line.size <= 110
+}
+
+test "a long value is rejected before it's copied, and its type still comes first" {
+  long = "a".repeat(2000)
+  columns = [Field { name: "c", type: :text }]
+  var writer = RowWriter.new(layout.of_fields(columns, layout.postgres), 100)
+  expect writer.write([:text(long)]) fails Flaw { path: "", problem: :too_large(100) }
+  expect writer.line.is_empty() and writer.encoder.text.is_empty()
+
+  expect line_of([:bytes], [:text(long)]) fails Flaw { path: "c0", problem: :wrong_type(_) }
+}

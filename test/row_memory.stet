@@ -1,0 +1,69 @@
+// Gives a Writer rows that are far over the size limit, each in a different way, and checks that
+// rejecting them adds no more than a few times that limit to the process's peak memory.
+import bulkload { Field, Options, Quoting, Rules, Type, Value, Writer, postgres }
+import unix { Process }
+
+const limit = 1_000_000
+const allowed_growth = 10 * limit
+
+data Case { name: Text, types: List<Type>, row: List<Value>, rules: Rules = postgres }
+
+// Each column's text is half of the limit, so only their total is too long.
+fn wide_row() -> Case {
+  var declared = Type.text, value = Value.text(`"`)
+  for _ in 0..18 {
+    declared = :record([Field { name: "f", type: declared }])
+    value = :record([value])
+  }
+
+  Case { name: "a wide row", types: List.filled(1000, declared), row: List.filled(1000, value) }
+}
+
+fn missing_elements() -> Case {
+  Case {
+    name: "missing elements",
+    types: [:array(:text)],
+    row: [:array(List.filled(100_000, Value.missing))],
+    rules: Rules { ..postgres, array: Quoting { ..postgres.array, missing: "N".repeat(500) } },
+  }
+}
+
+fn peak_memory() -> Int {
+  :ok(_, _, peak) = Process.resource_usage() else panic("can't measure memory")
+  peak
+}
+
+fn main() {
+  long = `\`.repeat(50 * limit)
+  cases = [
+    wide_row(),
+    missing_elements(),
+    Case { name: "a long text", types: [:text], row: [:text(long)] },
+    Case { name: "long bytes", types: [:bytes], row: [:bytes(long.bytes)] },
+    Case { name: "a long element", types: [:array(:text)], row: [:array([:text(long)])] },
+  ]
+
+  // The peak never falls, so all that isn't being measured is allocated first.
+  var writers = cases.map(case => {
+    columns = case.types.map(declared => Field { name: "column", type: declared })
+    Writer.new(columns, Options { rules: case.rules, max_row_bytes: limit })
+  })
+
+  var is_over = false
+  for index, case in cases {
+    before = peak_memory()
+    _ = writers[index].add(case.row) catch rejection {
+      if rejection.problem != :too_large(limit) { panic("{case.name}: {rejection}") }
+      growth = peak_memory() - before
+      Console.print("{case.name}: {growth} bytes")
+      is_over = is_over or growth > allowed_growth
+      continue
+    }
+
+    panic("{case.name} was accepted")
+  }
+
+  if is_over {
+    panic("a row took more than {allowed_growth} bytes to reject")
+  }
+}
