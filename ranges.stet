@@ -4,6 +4,8 @@ import ./scalars
 import ./values { Bound, Problem, Type, Value }
 
 pub fn problem(bound_type: Type, lower: Bound, upper: Bound) -> Problem? {
+  claim (result is none) == can_be_stored(bound_type, lower, upper)
+
   if lower is :inclusive(low) | :exclusive(low)
       and upper is :inclusive(high) | :exclusive(high)
       and is_above(low, high) {
@@ -31,5 +33,32 @@ fn is_above(a: Value, b: Value) -> Bool {
     :date(x) => b is :date(y) and x.is_after(y)
     :timestamp(x) => b is :timestamp(y) and x > y
     :missing | :text(_) | :array(_) | :record(_) | :range(_, _) | :empty_range => false
+  }
+}
+
+pub spec fn can_be_stored(bound_type: Type, lower: Bound, upper: Bound) -> Bool {
+  if lower is :inclusive(low) | :exclusive(low)
+      and upper is :inclusive(high) | :exclusive(high)
+      and not are_in_order(low, high) {
+    return false
+  }
+
+  if bound_type is not :int32 | :int64 { return true }
+  overflow = if bound_type is :int32 { 1 << 31 } else { 1 << 63 }
+  not (lower is :exclusive(:int(first)) and first + 1 == overflow)
+    and not (upper is :inclusive(:int(last)) and last + 1 == overflow)
+}
+
+spec fn are_in_order(low: Value, high: Value) -> Bool {
+  match (low, high) {
+    (:boolean(x), :boolean(y)) => y or not x
+    (:int(x), :int(y)) => x <= y
+    (:float(x), :float(y)) => x <= y or y.is_nan()
+    (:decimal(x, x_places), :decimal(y, y_places)) =>
+      x * 10.power(y_places) <= y * 10.power(x_places)
+    (:bytes(x), :bytes(y)) => not y.less(x)
+    (:date(x), :date(y)) => not y.is_before(x)
+    (:timestamp(x), :timestamp(y)) => x <= y
+    else => true
   }
 }

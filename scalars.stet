@@ -9,6 +9,9 @@ const first_moment = time.Date { year: 1, month: 1, day: 1 }.start_of_day()
 const end_of_moments = time.Date { year: 9999, month: 12, day: 31 }.start_of_day() + 24h
 
 pub fn add(edit out: List<u8>, expected: Type, value: Value) fails Problem {
+  claim succeeds == fits(expected, value)
+  claim if succeeds { out == old out + written(value) }
+
   match value {
     :text(text) if expected is :text | :text_separated_by(_) => {
       if text.has(0) { fail :nul_in_text }
@@ -48,6 +51,8 @@ fn add_float(edit out: List<u8>, number: F64) {
 }
 
 fn add_decimal(edit out: List<u8>, units: Int, places: Places) {
+  claim out == old out + with_point(units, places)
+
   if units < 0 { out.push('-') }
   start = out.size
   out.extend("{units}".trim_prefix("-"))
@@ -58,10 +63,61 @@ fn add_decimal(edit out: List<u8>, units: Int, places: Places) {
 }
 
 fn add_hex(edit out: List<u8>, bytes: [u8]) {
+  claim out == old out + ['\\', 'x'] + bytes.flat_map(byte => hex_pair(byte))
+
   digits = "0123456789abcdef"
   out.extend(`\x`)
   for byte in bytes {
     out.push(digits[byte >> 4])
     out.push(digits[byte & 15])
   }
+}
+
+// Which values belong to a type. The limits are spelled out again, so as not to share the code's.
+pub spec fn fits(expected: Type, value: Value) -> Bool {
+  match expected {
+    :text | :text_separated_by(_) => value is :text(text) and not text.has(0)
+    :boolean => value is :boolean(_)
+    :int16 => value is :int(number) and -(1 << 15) <= number < 1 << 15
+    :int32 => value is :int(number) and -(1 << 31) <= number < 1 << 31
+    :int64 => value is :int(_)
+    :float64 => value is :float(_)
+    :numeric => value is :decimal(_, _)
+    :bytes => value is :bytes(_)
+    :date => value is :date(date) and 1 <= date.year <= 9999
+    :timestamp => value is :timestamp(moment)
+      and -62_135_596_800_000_000 <= moment.micros() < 253_402_300_800_000_000
+    :array(_) | :record(_) | :range(_) => false
+  }
+}
+
+// A scalar's text. That of a float, a date or a timestamp is whatever Stet's library prints.
+pub spec fn written(value: Value) -> [u8] {
+  match value {
+    :text(text) => text.bytes
+    :boolean(flag) => if flag { ['t'] } else { ['f'] }
+    :int(number) => signed_decimal(number)
+    :float(number) => if number.bits() == 1 << 63 { ['-', '0'] } else { "{number}".bytes }
+    :decimal(units, places) => with_point(units, places)
+    :bytes(bytes) => ['\\', 'x'] + bytes.flat_map(byte => hex_pair(byte))
+    :date(date) => "{date}".bytes
+    :timestamp(moment) => time.format(moment).bytes
+    :missing | :array(_) | :record(_) | :range(_, _) | :empty_range => []
+  }
+}
+
+spec fn with_point(units: Int, places: Places) -> [u8] {
+  if places == 0 { return signed_decimal(units) }
+
+  sign: [u8] = if units < 0 { ['-'] } else { [] }
+  digits = zero_padded(max(units, -units), places + 1)
+  sign + digits[..digits.size - places] + ['.'] + digits[digits.size - places..]
+}
+
+spec fn hex_pair(byte: u8) -> [u8] { [hex_digit(byte / 16), hex_digit(byte % 16)] }
+
+spec fn hex_digit(digit: u8) -> u8 {
+  require digit < 16
+
+  if digit < 10 { '0' + digit } else { 'a' + (digit - 10) }
 }

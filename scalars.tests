@@ -47,6 +47,7 @@ test "what the database would refuse is refused" {
   expect written(:timestamp, at("0000-12-31T23:59:59.999999Z")) fails :out_of_range
   expect written(:timestamp, :timestamp(Moment.from_seconds(253_402_300_800))) fails :out_of_range
   expect written(:text, :text("a\u{0}b")) fails :nul_in_text
+  expect written(:text_separated_by(';'), :text("a\u{0}b")) fails :nul_in_text
 }
 
 test "a value is never converted to another type" {
@@ -56,4 +57,30 @@ test "a value is never converted to another type" {
   })
 
   expect written(each(Type.text, :boolean, :float64, :numeric, :date), :int(1)) fails :wrong_type(_)
+}
+
+test "each type takes its own kind of value, and no other" {
+  // The name of the type, the type, the name of its values' kind, and such a value.
+  samples: List<(Text, Type, Text, Value)> = [
+    ("text", :text, "text", :text("1")),
+    ("text", :text_separated_by(';'), "text", :text("1")),
+    ("boolean", :boolean, "boolean", :boolean(true)),
+    ("int16", :int16, "int", :int(1)),
+    ("int32", :int32, "int", :int(1)),
+    ("int64", :int64, "int", :int(1)),
+    ("float64", :float64, "float", :float(1.0)),
+    ("numeric", :numeric, "decimal", :decimal(1, 0)),
+    ("bytes", :bytes, "bytes", :bytes("1".bytes)),
+    ("date", :date, "date", :date(time.Date { year: 1970, month: 1, day: 1 })),
+    ("timestamp", :timestamp, "timestamp", :timestamp(Moment.epoch())),
+  ]
+
+  (expected, declared, own_kind, _) = samples[each(0..samples.size)]
+  (_, _, found, value) = samples[each(0..samples.size)]
+  if found == own_kind {
+    expect written(declared, value) succeeds
+  } else {
+    expect written(declared, value) fails :wrong_type(kinds)
+      and kinds == Mismatch { expected, found }
+  }
 }
