@@ -1,10 +1,23 @@
 // A slow, plain reader of the format, which works from the outside in as a database does. It's
 // written from PostgreSQL's manual, and calls none of the package's code.
-import bulkload { Quoting, Rules, Type }
+import bulkload { Places, Quoting, Rules, Type }
+import codec
+import time
 
-// A value whose scalars are all text. A range's absent bound is `:missing`.
-pub type Tree = missing | leaf(Text) | array(List<Tree>) | record(List<Tree>) | range(Span) | empty
+// A value that owns its text. A range's absent bound is `:missing`, and isn't included.
+pub type Tree = missing | leaf(Leaf) | array(List<Tree>) | record(List<Tree>) | range(Span) | empty
 pub data Span { has_lower: Bool, lower: Tree, upper: Tree, has_upper: Bool }
+
+pub type Leaf =
+  | text(Text)
+  | boolean(Bool)
+  | int(Int)
+  | float(u64)  // Its bits, so that 0 and -0 differ.
+  | nan
+  | decimal(Int, Places)
+  | bytes(List<u8>)
+  | date(time.Date)
+  | timestamp(Moment)
 
 pub fn read_rows(types: [Type], text: Str, rules: Rules) -> List<List<Tree>> {
   expect not text.has('\r') and not text.has(0)
@@ -51,11 +64,34 @@ fn read_value(declared: Type, text: Str, rules: Rules) -> Tree {
     :record(fields) => input.record(fields.map(field => field.type), rules)
     :range(_) if text == rules.range.empty => return :empty
     :range(bound) => input.range(bound, rules)
-    else => return :leaf(text)
+    else => return :leaf(read_leaf(declared, text) else panic("{text} isn't a {declared}"))
   }
 
   expect input.at == input.chars.size
   tree
+}
+
+fn read_leaf(declared: Type, text: Str) -> Leaf? {
+  match declared {
+    :text | :text_separated_by(_) => :text(text)
+    :boolean => if text == "t" or text == "f" { :boolean(text == "t") } else { none }
+    :int16 | :int32 | :int64 => :int(try text.to_int())
+    :float64 => match text {
+      "NaN" => :nan
+      "Infinity" => :float(F64.infinity().bits())
+      "-Infinity" => :float((-F64.infinity()).bits())
+      else => :float((try text.to_float()).bits())
+    }
+    :numeric => {
+      (whole, after_point) = text.cut('.')
+      fraction = after_point else ""
+      :decimal(try "{whole}{fraction}".to_int(), try Places.of(fraction.size))
+    }
+    :bytes => :bytes(try codec.from_hex(try text.strip_prefix(`\x`)))
+    :date => :date(try time.Date.parse(text))
+    :timestamp => :timestamp(try time.parse(text))
+    :array(_) | :record(_) | :range(_) => none
+  }
 }
 
 type Input { chars: List<Char>, at: Int = 0 }
@@ -72,7 +108,7 @@ fn Input.next(edit self) -> Char {
 }
 
 fn Input.array(edit self, element: Type, rules: Rules) -> Tree {
-  marks = rules.array
+  marks = Quoting { ..rules.array, separator: own_separator(element) else rules.array.separator }
   var items = List<Tree>()
   expect @eat(marks.open)
   while not @eat(marks.close) {
@@ -87,6 +123,14 @@ fn Input.array(edit self, element: Type, rules: Rules) -> Tree {
   }
 
   :array(items)
+}
+
+fn own_separator(element: Type) -> Ascii? {
+  match element {
+    :text_separated_by(separator) => separator
+    :array(inner) => own_separator(inner)
+    else => none
+  }
 }
 
 fn Input.record(edit self, types: [Type], rules: Rules) -> Tree {

@@ -1,6 +1,7 @@
 import bulkload { Field, Options, Quoting, RangeQuoting, Rules, Type, postgres }
 import random
-import ./reader { Tree }
+import ./model { fits }
+import ./reader
 import ./samples
 
 // Each container has other marks than in PostgreSQL, and escapes in another way.
@@ -28,30 +29,6 @@ const unusual = Rules {
     close_exclusive: ']',
     empty: "a",
   },
-}
-
-// A plain statement of which values belong to a type.
-fn fits(declared: Type, tree: Tree) -> Bool {
-  match tree {
-    :missing => true
-    :leaf(_) => declared is :text
-    :array(items) =>
-      declared is :array(_) and (items.is_empty() or shape(declared, tree) is not none)
-    :record(found) => declared is :record(fields)
-      and found.size == fields.size
-      and List.filled_by(found.size, i => i).all(i => fits(fields[i].type, found[i]))
-    :range(span) =>
-      declared is :range(bound) and fits(bound, span.lower) and fits(bound, span.upper)
-    :empty => declared is :range(_)
-  }
-}
-
-// The size of each dimension, if there's one such size and it isn't 0.
-fn shape(declared: Type, tree: Tree) -> List<Int>? {
-  :array(element) = declared else return if fits(declared, tree) { List<Int>() } else { none }
-  :array(items) = tree else return none
-  inner = try shape(element, try items.first())
-  if items.all(item => shape(element, item) == inner) { [items.size].list() + inner } else { none }
 }
 
 test "exactly the rows that fit are written, and they read back the same" (

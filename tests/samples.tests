@@ -1,7 +1,8 @@
 // Makes nested types, and awkward values for them.
 import bulkload { Bound, Field, Type, Value }
 import random { Rng }
-import ./reader { Span, Tree }
+import time
+import ./reader { Leaf, Span, Tree }
 
 const pieces: List<Text> = [
   "NULL",
@@ -39,10 +40,33 @@ const pieces: List<Text> = [
   "😀",
 ]
 
-pub fn any_type(edit rng: Rng, depth: Int) -> Type {
-  if depth == 0 { return :text }
+const other_scalars: List<Type> = [
+  :boolean,
+  :int16,
+  :int32,
+  :int64,
+  :float64,
+  :numeric,
+  :bytes,
+  :date,
+  :timestamp,
+]
+
+fn pick<T: Copy>(edit rng: Rng, choices: [T]) -> T { choices[rng.below(choices.size)] }
+
+// Half of them are text, which is the hardest to quote.
+fn any_scalar(edit rng: Rng) -> Type {
   match rng.below(6) {
-    0 => :text
+    0 | 1 => :text
+    2 => :text_separated_by(if rng.below(2) == 0 { ';' } else { ' ' })
+    else => pick(edit rng, other_scalars)
+  }
+}
+
+pub fn any_type(edit rng: Rng, depth: Int) -> Type {
+  if depth == 0 { return any_scalar(edit rng) }
+  match rng.below(6) {
+    0 => any_scalar(edit rng)
     1 | 2 => :array(any_type(edit rng, depth - 1))
     3 => :range(any_type(edit rng, depth - 1))
     else => :record(List.filled_by(1 + rng.below(3), i => Field {
@@ -63,12 +87,51 @@ pub fn any_tree(edit rng: Rng, declared: Type) -> Tree {
     :range(bound) => {
       lower = any_tree(edit rng, bound)
       upper = any_tree(edit rng, bound)
-      has_lower = lower != :missing and rng.below(2) == 0
-      has_upper = upper != :missing and rng.below(2) == 0
+      has_lower = rng.below(if lower == :missing { 20 } else { 2 }) == 0
+      has_upper = rng.below(if upper == :missing { 20 } else { 2 }) == 0
       :range(Span { has_lower, lower, upper, has_upper })
     }
-    else => :leaf(List.filled_by(rng.below(3), _ => pieces[rng.below(pieces.size)]).join(""))
+    else => :leaf(any_leaf(edit rng, declared))
   }
+}
+
+// A few are just outside their type.
+fn any_leaf(edit rng: Rng, declared: Type) -> Leaf {
+  match declared {
+    :boolean => :boolean(rng.below(2) == 0)
+    :int16 => :int(around(edit rng, -32_768, 32_767))
+    :int32 => :int(around(edit rng, -2_147_483_648, 2_147_483_647))
+    :int64 => :int(any_int(edit rng))
+    :float64 => {
+      odd = [0.0, -0.0, 0.1, 5e-324, F64.infinity(), -F64.infinity(), 0.0 / 0.0]
+      number = if rng.below(2) == 0 { pick(edit rng, odd) } else { F64.from_bits(rng.next()) }
+      if number.is_nan() { :nan } else { :float(number.bits()) }
+    }
+    :numeric => :decimal(any_int(edit rng), rng.below(19))
+    :bytes => :bytes(rng.bytes(rng.below(4)))
+    :date => {
+      year = min(around(edit rng, 1, 9999), 9999)
+      :date(time.Date { year, month: 1 + rng.below(12), day: 1 + rng.below(28) })
+    }
+    :timestamp => {
+      second = Moment.from_seconds(around(edit rng, -62_135_596_800, 253_402_300_799))
+      :timestamp(second + pick(edit rng, [0us, 1us, 500ms, 999_999us]))
+    }
+    else => {
+      text = List.filled_by(rng.below(3), _ => pick(edit rng, pieces)).join("")
+      :text(if rng.below(60) == 0 { text + "\u{0}" } else { text })
+    }
+  }
+}
+
+fn around(edit rng: Rng, low: Int, high: Int) -> Int {
+  if rng.below(20) == 0 { return pick(edit rng, [low - 1, high + 1]) }
+  if rng.below(4) == 0 { pick(edit rng, [low, high]) } else { rng.between(low, high) }
+}
+
+fn any_int(edit rng: Rng) -> Int {
+  if rng.below(4) == 0 { return pick(edit rng, [Int.min_value(), 0, Int.max_value()]) }
+  Int.wrap(rng.next()) >> rng.below(64)
 }
 
 fn any_array(edit rng: Rng, element: Type, sizes: [Int]) -> Tree {
@@ -85,7 +148,15 @@ fn any_array(edit rng: Rng, element: Type, sizes: [Int]) -> Tree {
 pub fn value_of(tree: Tree) -> Value {
   match tree {
     :missing => :missing
-    :leaf(text) => :text(text)
+    :leaf(:text(text)) => :text(text)
+    :leaf(:boolean(flag)) => :boolean(flag)
+    :leaf(:int(number)) => :int(number)
+    :leaf(:float(bits)) => :float(F64.from_bits(bits))
+    :leaf(:nan) => :float(0.0 / 0.0)
+    :leaf(:decimal(units, places)) => :decimal(units, places)
+    :leaf(:bytes(bytes)) => :bytes(bytes)
+    :leaf(:date(date)) => :date(date)
+    :leaf(:timestamp(moment)) => :timestamp(moment)
     :array(items) => :array(items.map(value_of))
     :record(fields) => :record(fields.map(value_of))
     :range(span) =>
@@ -95,6 +166,6 @@ pub fn value_of(tree: Tree) -> Value {
 }
 
 fn bound_of(tree: Tree, is_included: Bool) -> Bound {
-  if tree is :missing { return :unbounded }
+  if tree is :missing and not is_included { return :unbounded }
   if is_included { :inclusive(value_of(tree)) } else { :exclusive(value_of(tree)) }
 }

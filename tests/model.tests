@@ -1,0 +1,73 @@
+// A plain statement of which values belong to a type. It shares nothing with the code or claims.
+import bulkload { Type }
+import time
+import ./reader { Leaf, Span, Tree }
+
+pub fn fits(declared: Type, tree: Tree) -> Bool {
+  match tree {
+    :missing => true
+    :leaf(leaf) => leaf_fits(declared, leaf)
+    :array(items) =>
+      declared is :array(_) and (items.is_empty() or shape(declared, tree) is not none)
+    :record(found) => declared is :record(fields)
+      and found.size == fields.size
+      and List.filled_by(found.size, i => i).all(i => fits(fields[i].type, found[i]))
+    :range(span) => declared is :range(bound) and span_fits(bound, span)
+    :empty => declared is :range(_)
+  }
+}
+
+// The size of each dimension, if there's one such size and it isn't 0.
+fn shape(declared: Type, tree: Tree) -> List<Int>? {
+  :array(element) = declared else return if fits(declared, tree) { List<Int>() } else { none }
+  :array(items) = tree else return none
+  inner = try shape(element, try items.first())
+  if items.all(item => shape(element, item) == inner) { [items.size].list() + inner } else { none }
+}
+
+fn leaf_fits(declared: Type, leaf: Leaf) -> Bool {
+  match leaf {
+    :text(text) => declared is :text | :text_separated_by(_) and not text.contains("\u{0}")
+    :boolean(_) => declared is :boolean
+    :int(number) => declared is :int64
+      or (declared is :int32 and i32.of(number) is not none)
+      or (declared is :int16 and i16.of(number) is not none)
+    :float(_) | :nan => declared is :float64
+    :decimal(_, _) => declared is :numeric
+    :bytes(_) => declared is :bytes
+    :date(date) => declared is :date and date.year >= 1
+    :timestamp(moment) => declared is :timestamp
+      and at("0001-01-01T00:00:00Z") <= moment <= at("9999-12-31T23:59:59.999999Z")
+  }
+}
+
+fn at(timestamp: Str) -> Moment { time.parse(timestamp) else panic("not a timestamp") }
+
+fn span_fits(bound: Type, span: Span) -> Bool {
+  if not fits(bound, span.lower) or not fits(bound, span.upper) { return false }
+  if span.has_lower and span.lower is :missing { return false }
+  if span.has_upper and span.upper is :missing { return false }
+  if not span.has_lower and is_last(bound, span.lower) { return false }
+  if span.has_upper and is_last(bound, span.upper) { return false }
+  not (span.lower is :leaf(low) and span.upper is :leaf(high) and is_below(high, low))
+}
+
+// Whether the database would overflow in adding 1 to this bound.
+fn is_last(bound: Type, tree: Tree) -> Bool {
+  (bound is :int32 and tree == :leaf(:int(2_147_483_647)))
+    or (bound is :int64 and tree == :leaf(:int(Int.max_value())))
+}
+
+fn is_below(a: Leaf, b: Leaf) -> Bool {
+  match (a, b) {
+    (:boolean(false), :boolean(true)) | (:float(_), :nan) => true
+    (:int(x), :int(y)) => x < y
+    (:float(x), :float(y)) => F64.from_bits(x) < F64.from_bits(y)
+    (:decimal(x, x_places), :decimal(y, y_places)) =>
+      i128(x) * i128(10.pow(18 - x_places)) < i128(y) * i128(10.pow(18 - y_places))
+    (:bytes(x), :bytes(y)) => x < y
+    (:date(x), :date(y)) => x.day_number() < y.day_number()
+    (:timestamp(x), :timestamp(y)) => x < y
+    else => false
+  }
+}
