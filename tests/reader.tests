@@ -1,6 +1,6 @@
 // A slow, plain reader of the format, which works from the outside in as a database does. It's
 // written from PostgreSQL's manual, and calls none of the package's code.
-import bulkload { Places, Quoting, Rules, Type }
+import bulkload { Places, Quoting, Rules, Type, postgres }
 import codec
 import time
 
@@ -163,7 +163,8 @@ fn Input.element(edit self, declared: Type, marks: Quoting, ends: [Ascii], rules
   var text = "", is_in_quotes = false, was_quoted = false
   while is_in_quotes or not ends.any(end => @chars[@at] == Char(end)) {
     if @eat(marks.quote) {
-      is_doubled = is_in_quotes and marks.doubles_quotes and @eat(marks.quote)
+      may_be_doubled = marks.doubles_quotes or marks.escape == marks.quote
+      is_doubled = is_in_quotes and may_be_doubled and @eat(marks.quote)
       if is_doubled { text.push(marks.quote) } else { is_in_quotes = not is_in_quotes }
       was_quoted = true
     } else {
@@ -174,8 +175,10 @@ fn Input.element(edit self, declared: Type, marks: Quoting, ends: [Ascii], rules
 
   if was_quoted { return read_value(declared, text, rules) }
 
-  // An array drops the white space around an element that isn't quoted.
-  bare = text.trim_chars(ascii_set(" \t\n\r\u{b}\u{c}"))
+  // An array drops the white space around an element that isn't quoted. A format that does
+  // so lists it in `also_quoted`, but PostgreSQL's rules aren't trusted to.
+  drops_space = rules == postgres or marks.also_quoted.has(' ')
+  bare = if drops_space { text.trim_chars(ascii_set(" \t\n\r\u{b}\u{c}")) } else { text[..] }
   if bare.lower_ascii() == marks.missing.lower_ascii() { return :missing }
   read_value(declared, bare, rules)
 }

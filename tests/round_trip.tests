@@ -1,5 +1,5 @@
-import bulkload { Field, Options, Quoting, RangeQuoting, Rules, Type, postgres }
-import random
+import bulkload { Field, Options, Quoting, RangeQuoting, Rules, Type, Value, Writer, postgres }
+import random { Rng }
 import ./model { fits }
 import ./reader
 import ./samples
@@ -31,16 +31,14 @@ const unusual = Rules {
   },
 }
 
-test "exactly the rows that fit are written, and they read back the same" (
-  seed: u32,
-  is_unusual: Bool,
-) {
-  rules = if is_unusual { unusual } else { postgres }
-  var rng = random.new(seed)
+fn any_columns(edit rng: Rng) -> List<Field> {
   types = List.filled_by(1 + rng.below(2), _ => samples.any_type(edit rng, 4))
-  rows = List.filled_by(12, _ => types.map(declared => samples.any_tree(edit rng, declared)))
+  types.map(declared => Field { name: "column", type: declared })
+}
 
-  columns = types.map(declared => Field { name: "column", type: declared })
+fn expect_round_trip(edit rng: Rng, columns: [Field], rules: Rules) {
+  types = columns.map(column => column.type)
+  rows = List.filled_by(12, _ => types.map(declared => samples.any_tree(edit rng, declared)))
   options = Options { rules, max_chunk_bytes: rng.below(300) }
   load = bulkload.write(columns, rows, row => row.map(samples.value_of), options)
 
@@ -56,6 +54,53 @@ test "exactly the rows that fit are written, and they read back the same" (
 
   expect read_back == good.map(source => rows[source])
   for index, source in good { expect load.lines.source_of(index + 1) == source }
+}
+
+test "exactly the rows that fit are written, and they read back the same" (
+  seed: u32,
+  is_unusual: Bool,
+) {
+  var rng = random.new(seed)
+  for _ in 0..4 {
+    columns = any_columns(edit rng)
+    expect_round_trip(edit rng, columns, if is_unusual { unusual } else { postgres })
+  }
+}
+
+test "rows read back under any rules that are accepted" (seed: u32) {
+  var rng = random.new(seed), accepted = 0
+  columns = any_columns(edit rng)
+  for _ in 0..1000 {
+    rules = samples.any_rules(edit rng)
+    _ = Writer.new(columns, Options { rules }) catch _ { continue }
+    expect_round_trip(edit rng, columns, rules)
+    accepted += 1
+    if accepted == 4 { break }
+  }
+
+  expect accepted == 4
+}
+
+fn line_of(columns: [Field], row: [Value], max_row_bytes: Size) -> List<u8> {
+  var writer = Writer.new(columns, Options { max_row_bytes }) catch e { panic("{e}") }
+  _ = writer.add(row)
+  (writer.flush() else panic("the row was lost")).bytes
+}
+
+test "a row is accepted at exactly the size limit, and rejected at any that's lower" (seed: u32) {
+  var rng = random.new(seed)
+  columns = any_columns(edit rng)
+  for _ in 0..12 {
+    trees = columns.map(column => samples.any_tree(edit rng, column.type))
+    if not fits(:record(columns), :record(trees)) { continue }
+
+    row = trees.map(samples.value_of)
+    line = line_of(columns, row, 1 << 30)
+    expect line_of(columns, row, line.size) == line
+    for limit in [line.size - 1, rng.below(line.size)] {
+      expect line_of(columns, row, limit) fails rejection and rejection.problem == :too_large(limit)
+    }
+  }
 }
 
 test "the samples have both good and bad rows in plenty" {

@@ -1,5 +1,5 @@
 // Makes nested types, and awkward values for them.
-import bulkload { Bound, Field, Type, Value }
+import bulkload { Bound, Field, Quoting, RangeQuoting, Rules, Type, Value }
 import random { Rng }
 import time
 import ./reader { Leaf, Span, Tree }
@@ -53,6 +53,41 @@ const other_scalars: List<Type> = [
 ]
 
 fn pick<T: Copy>(edit rng: Rng, choices: [T]) -> T { choices[rng.below(choices.size)] }
+
+// These marks and words also turn up in scalars, in other containers and in the row's own escapes.
+const marks = "\{}()[]<>,;|'\"\\^ \t\n\r.-:01Nnatfx"
+const words: List<Text> = ["", "NULL", "nil", "empty", "N", "t", "0", "nan", "é", `\N`, `\.`]
+
+// They're often ambiguous.
+pub fn any_rules(edit rng: Rng) -> Rules {
+  Rules {
+    array: any_quoting(edit rng),
+    record: any_quoting(edit rng),
+    range: RangeQuoting {
+      bounds: any_quoting(edit rng),
+      open_exclusive: any_mark(edit rng),
+      close_exclusive: any_mark(edit rng),
+      empty: pick(edit rng, words),
+    },
+  }
+}
+
+fn any_quoting(edit rng: Rng) -> Quoting {
+  quote = any_mark(edit rng)
+  others: List<Text> = ["", " \t\n\r\u{b}\u{c}", "e-"]
+  Quoting {
+    open: any_mark(edit rng),
+    close: any_mark(edit rng),
+    separator: any_mark(edit rng),
+    quote,
+    escape: if rng.below(4) == 0 { quote } else { any_mark(edit rng) },
+    doubles_quotes: rng.below(2) == 0,
+    missing: pick(edit rng, words),
+    also_quoted: pick(edit rng, others),
+  }
+}
+
+fn any_mark(edit rng: Rng) -> Ascii { marks[rng.below(marks.size)] }
 
 // Half of them are text, which is the hardest to quote.
 fn any_scalar(edit rng: Rng) -> Type {
