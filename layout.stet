@@ -48,15 +48,35 @@ SetupError is Shown {
 
 pub type Layout = scalar(Type) | array(ArrayLayout) | record(RecordLayout) | range(RangeLayout)
 pub data FieldLayout { name: Text, layout: Layout }
-pub data ArrayLayout { dimensions: Int, element: Layout, quoter: Quoter }
 pub data RecordLayout { fields: List<FieldLayout>, quoter: Quoter }
-pub data RangeLayout { bound: Layout, rules: RangeQuoting, quoter: Quoter }
+
+pub type ArrayLayout {
+  pub readonly dimensions: Int,
+  pub readonly element: Layout,
+  pub readonly quoter: Quoter,
+}
+  claim 1 <= @dimensions <= max_dimensions and @element is not :array(_)
+  claim @quoter.rules.missing.size > 0
+
+pub type RangeLayout {
+  pub readonly bound: Layout,
+  pub readonly rules: RangeQuoting,
+  pub readonly quoter: Quoter,
+}
+  claim quotes_bounds(@quoter.rules, @rules)
+  claim @rules.open_exclusive != @rules.bounds.open
+  claim @rules.close_exclusive != @rules.bounds.close, @rules.close_exclusive != @rules.bounds.quote
+  claim @rules.empty.size > 0 and not @quoter.rules.is_special(@rules.empty[0])
 
 pub fn of_fields(fields: [Field], rules: Rules) -> List<FieldLayout> fails SetupError {
+  claim if succeeds { describes_fields(result, fields, rules) }
+
   fields.map(field => FieldLayout { name: field.name, layout: of_type(field.type, rules) })
 }
 
 pub fn of_type(declared: Type, rules: Rules) -> Layout fails SetupError {
+  claim if succeeds { describes(result, declared, rules) }
+
   match declared {
     :array(element) => :array(of_array(element, 1, rules))
     :record(fields) => {
@@ -69,6 +89,9 @@ pub fn of_type(declared: Type, rules: Rules) -> Layout fails SetupError {
 }
 
 fn of_array(element: Type, dimensions: Int, rules: Rules) -> ArrayLayout fails SetupError {
+  require dimensions >= 1
+  claim if succeeds { describes_items(result, dimensions, element, rules) }
+
   if dimensions > max_dimensions { fail :too_many_dimensions }
   if element is :array(inner) { return of_array(inner, dimensions + 1, rules) }
 
@@ -81,6 +104,10 @@ fn of_array(element: Type, dimensions: Int, rules: Rules) -> ArrayLayout fails S
 }
 
 fn of_range(bound: Type, rules: Rules) -> RangeLayout fails SetupError {
+  claim if succeeds {
+    result.rules == rules.range and describes(result.bound, bound, rules)
+  }
+
   range = rules.range
   var bounds = copy range.bounds
   bounds.also_quoted.push(range.open_exclusive)
@@ -94,4 +121,41 @@ fn of_range(bound: Type, rules: Rules) -> RangeLayout fails SetupError {
 
   quoter = Quoter.new(bounds) else fail :ambiguous_range_rules
   RangeLayout { bound: of_type(bound, rules), rules: range, quoter }
+}
+
+// Whether a layout has just the caller's type and the caller's rules, at every level.
+pub spec fn describes(layout: Layout, declared: Type, rules: Rules) -> Bool {
+  match declared {
+    :array(item) => layout is :array(array) and describes_items(array, 1, item, rules)
+    :record(fields) => layout is :record(record)
+      and record.quoter.rules == rules.record
+      and describes_fields(record.fields, fields, rules)
+    :range(bound) => layout is :range(range)
+      and range.rules == rules.range
+      and describes(range.bound, bound, rules)
+    else => layout is :scalar(expected) and expected == declared
+  }
+}
+
+pub spec fn describes_fields(layouts: [FieldLayout], fields: [Field], rules: Rules) -> Bool {
+  layouts.size == fields.size and every i, field in fields {
+    layouts[i].name == field.name and describes(layouts[i].layout, field.type, rules)
+  }
+}
+
+// `item` is the type that's `depth` levels inside the array.
+spec fn describes_items(array: ArrayLayout, depth: Int, item: Type, rules: Rules) -> Bool {
+  if item is :array(inner) { return describes_items(array, depth + 1, inner, rules) }
+
+  separator = if item is :text_separated_by(own) { own } else { rules.array.separator }
+  array.dimensions == depth
+    and array.quoter.rules == Quoting { ..rules.array, separator }
+    and describes(array.element, item, rules)
+}
+
+// A bound is also quoted if it has one of the exclusive brackets.
+spec fn quotes_bounds(used: Quoting, range: RangeQuoting) -> Bool {
+  used == Quoting { ..range.bounds, also_quoted: used.also_quoted }
+    and used.also_quoted.bytes
+      == range.bounds.also_quoted.bytes + [range.open_exclusive, range.close_exclusive]
 }

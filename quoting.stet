@@ -24,6 +24,8 @@ pub type Quoter { pub readonly rules: Quoting, needs_quotes: AsciiSet, needs_esc
     @needs_escape.has(byte) == (byte == @rules.quote or byte == @rules.escape)
   }
   claim every byte in @rules.missing.bytes { not @rules.is_special(byte) }
+  claim @rules.close != @rules.open and @rules.close != @rules.separator
+  claim @rules.quote != @rules.close and @rules.quote != @rules.separator
 
 // Returns none if a reader could take one thing for another under these rules.
 pub fn Quoter.new(take rules: Quoting) -> Quoter? {
@@ -53,7 +55,7 @@ pub fn Quoting.is_word(self, word: Str) -> Bool {
   word.bytes.all(byte => byte != 0 and not @is_special(byte))
 }
 
-fn Quoting.is_special(self, byte: u8) -> Bool {
+internal fn Quoting.is_special(self, byte: u8) -> Bool {
   byte == @open
     or byte == @close
     or byte == @separator
