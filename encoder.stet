@@ -3,6 +3,7 @@
 // first. The recursion follows the layout, so a value can't make it deeper than its column's type.
 
 import ./layout { ArrayLayout, FieldLayout, Layout, RangeLayout, RecordLayout }
+import ./nesting
 import ./quoting { Quoter }
 import ./ranges
 import ./scalars
@@ -14,12 +15,20 @@ pub data Flaw { path: Text = "", problem: Problem }
 pub fn Flaw.inside(take self, step: Str) -> Flaw { Flaw { path: step + @path, problem: @problem } }
 
 // It keeps its buffers from one value to the next.
-pub type Encoder { max_bytes: Int, pub readonly text: List<u8> = [], scratch: List<u8> = [] }
+pub type Encoder {
+  pub readonly max_bytes: Int,
+  pub readonly text: List<u8> = [],
+  scratch: List<u8> = [],
+}
 
 pub fn Encoder.new(max_bytes: Int) -> Encoder { Encoder { max_bytes } }
 
 // Leaves the value's text in `text`. A missing value has none, so that's for the caller to write.
 pub fn Encoder.encode(edit self, layout: Layout, value: Value) fails Flaw {
+  spec fits = nesting.fits(layout, value)
+  spec whole = nesting.text_of(layout, value)
+  claim if succeeds { fits and @text == whole } else { not fits or whole.size > @max_bytes }
+
   @text.clear()
   @add(layout, value)
 }
@@ -39,6 +48,8 @@ pub fn check_size(size: Int, max_bytes: Int) fails Flaw {
 // A value's text is at least this long. It covers the kinds of text that have no limit and are
 // written in one piece, so that those can be refused before they're copied.
 pub fn least_size(layout: Layout, value: Value) -> Size {
+  claim result <= nesting.text_of(layout, value).size
+
   match value {
     :text(text) if layout is :scalar(:text | :text_separated_by(_)) => text.size
     :bytes(bytes) if layout is :scalar(:bytes) => 2 * bytes.size
@@ -50,6 +61,10 @@ pub fn least_size(layout: Layout, value: Value) -> Size {
 fn Encoder.check_room(self, size: Size) fails Flaw { check_size(@text.size + size, @max_bytes) }
 
 fn Encoder.add(edit self, layout: Layout, value: Value) fails Flaw {
+  spec fits = nesting.fits(layout, value)
+  spec whole = old @text + nesting.text_of(layout, value)
+  claim if succeeds { fits and @text == whole } else { not fits or whole.size > @max_bytes }
+
   match layout {
     :scalar(expected) => scalars.add(edit @text, expected, value) catch problem {
       fail Flaw { problem }
@@ -64,6 +79,10 @@ fn Encoder.add(edit self, layout: Layout, value: Value) fails Flaw {
 }
 
 fn Encoder.add_element(edit self, quoter: Quoter, layout: Layout, value: Value) fails Flaw {
+  spec fits = value is :missing or nesting.fits(layout, value)
+  spec whole = old @text + nesting.element_text(quoter, layout, value)
+  claim if succeeds { fits and @text == whole } else { not fits or whole.size > @max_bytes }
+
   if value is :missing {
     @check_room(quoter.rules.missing.size)
     return quoter.add_missing(edit @text)
@@ -81,6 +100,13 @@ fn Encoder.add_element(edit self, quoter: Quoter, layout: Layout, value: Value) 
 // `first` is the array's first list at this depth, which all the others have to match in size.
 fn Encoder.add_array(edit self, array: ArrayLayout, dimensions: Int, items: [Value], first: [Value])
     fails Flaw {
+  proved require dimensions >= 1
+  spec sizes = nesting.first_sizes(dimensions, first)
+  spec fits = nesting.is_rectangular(array.element, sizes, items)
+  spec whole =
+    old @text + [array.quoter.rules.open] + nesting.items_from(array, dimensions, items, 0)
+  claim if succeeds { fits and @text == whole } else { not fits or whole.size > @max_bytes }
+
   if items.size != first.size { fail Flaw { problem: :ragged_array } }
 
   // A long list of empty lists has no element that would stop it.
@@ -89,6 +115,8 @@ fn Encoder.add_array(edit self, array: ArrayLayout, dimensions: Int, items: [Val
   rules = array.quoter.rules
   @text.push(rules.open)
   for index, item in items {
+    invariant @text + nesting.items_from(array, dimensions, items, index) == whole
+
     if index > 0 { @text.push(rules.separator) }
     {
       if dimensions == 1 {
@@ -116,12 +144,18 @@ fn inner_items(value: Value) -> [Value] fails Flaw {
 }
 
 fn Encoder.add_record(edit self, record: RecordLayout, value: Value) fails Flaw {
+  spec fits = nesting.fits(:record(record), value)
+  spec whole = old @text + nesting.text_of(:record(record), value)
+  claim if succeeds { fits and @text == whole } else { not fits or whole.size > @max_bytes }
+
   :record(found) = value else fail Flaw { problem: values.wrong_type("record", value) }
   check_field_count(record.fields, found)
 
   rules = record.quoter.rules
   @text.push(rules.open)
   for index, field in record.fields {
+    invariant @text + nesting.fields_from(record, found, index) == whole
+
     if index > 0 { @text.push(rules.separator) }
     @add_element(record.quoter, field.layout, found[index]) catch flaw {
       fail flaw.inside(".{field.name}")
@@ -132,6 +166,10 @@ fn Encoder.add_record(edit self, record: RecordLayout, value: Value) fails Flaw 
 }
 
 fn Encoder.add_range(edit self, range: RangeLayout, value: Value) fails Flaw {
+  spec fits = nesting.fits(:range(range), value)
+  spec whole = old @text + nesting.text_of(:range(range), value)
+  claim if succeeds { fits and @text == whole } else { not fits or whole.size > @max_bytes }
+
   rules = range.rules
   if value is :empty_range { return @text.extend(rules.empty) }
   :range(lower, upper) = value else fail Flaw { problem: values.wrong_type("range", value) }
@@ -149,6 +187,10 @@ fn Encoder.add_range(edit self, range: RangeLayout, value: Value) fails Flaw {
 }
 
 fn Encoder.add_bound(edit self, range: RangeLayout, bound: Bound) fails Flaw {
+  spec fits = nesting.bound_fits(range.bound, bound)
+  spec whole = old @text + nesting.bound_text(range, bound)
+  claim if succeeds { fits and @text == whole } else { not fits or whole.size > @max_bytes }
+
   match bound {
     :unbounded => range.quoter.add_missing(edit @text)
     :inclusive(value) | :exclusive(value) => {

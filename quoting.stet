@@ -86,6 +86,8 @@ pub fn Quoter.finish_element(self, edit out: List<u8>, start: Size, edit scratch
 }
 
 fn Quoter.can_be_bare(self, text: [u8]) -> Bool {
+  claim result == is_bare(@rules, text)
+
   text.size > 0
     and text.find_in_or_end(@needs_quotes) == text.size
     and not text.equals_no_case_ascii(@rules.missing)
@@ -113,12 +115,22 @@ fn Quoter.add_escaped(self, edit out: List<u8>, text: [u8]) {
 }
 
 // The text of an element, which is none if it's missing.
-spec fn Quoter.written(self, element: [u8]?) -> [u8] {
+pub spec fn Quoter.written(self, element: [u8]?) -> [u8] {
+  claim if element is some(text) { result.size >= text.size }
+
   text = element else return @rules.missing.bytes
-  if @can_be_bare(text) { text } else { [@rules.quote] + escaped(@rules, text) + [@rules.quote] }
+  if is_bare(@rules, text) { text } else { [@rules.quote] + escaped(@rules, text) + [@rules.quote] }
+}
+
+spec fn is_bare(rules: Quoting, text: [u8]) -> Bool {
+  text.size > 0
+    and not text.equals_no_case_ascii(rules.missing)
+    and every byte in text { not rules.is_special(byte) }
 }
 
 spec fn escaped(rules: Quoting, text: [u8]) -> [u8] {
+  claim text.size <= result.size <= 2 * text.size
+
   last = text.last() else return []
   escaped(rules, text[..text.size - 1]) + escaped_byte(rules, last)
 }
@@ -173,7 +185,7 @@ pub proof fn element_reads_back(quoter: Quoter, element: [u8]?, rest: [u8]) {
     or quoter.rules.is_special(rest[0])
   claim reads_as(quoter.rules, quoter.written(element) + rest, element, rest)
 
-  if element is some(text) and not quoter.can_be_bare(text) {
+  if element is some(text) and not is_bare(quoter.rules, text) {
     quoted_reads_back(quoter.rules, text, [quoter.rules.quote] + rest)
   } else {
     bare_reads_back(quoter.rules, quoter.written(element), rest)

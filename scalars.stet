@@ -63,11 +63,13 @@ fn add_decimal(edit out: List<u8>, units: Int, places: Places) {
 }
 
 fn add_hex(edit out: List<u8>, bytes: [u8]) {
-  claim out == old out + ['\\', 'x'] + bytes.flat_map(byte => hex_pair(byte))
+  claim out == old out + ['\\', 'x'] + hex(bytes)
 
   digits = "0123456789abcdef"
   out.extend(`\x`)
-  for byte in bytes {
+  for done, byte in bytes {
+    invariant out == old out + ['\\', 'x'] + hex(bytes[..done])
+
     out.push(digits[byte >> 4])
     out.push(digits[byte & 15])
   }
@@ -99,7 +101,7 @@ pub spec fn written(value: Value) -> [u8] {
     :int(number) => signed_decimal(number)
     :float(number) => if number.bits() == 1 << 63 { ['-', '0'] } else { "{number}".bytes }
     :decimal(units, places) => with_point(units, places)
-    :bytes(bytes) => ['\\', 'x'] + bytes.flat_map(byte => hex_pair(byte))
+    :bytes(bytes) => ['\\', 'x'] + hex(bytes)
     :date(date) => "{date}".bytes
     :timestamp(moment) => time.format(moment).bytes
     :missing | :array(_) | :record(_) | :range(_, _) | :empty_range => []
@@ -114,7 +116,12 @@ spec fn with_point(units: Int, places: Places) -> [u8] {
   sign + digits[..digits.size - places] + ['.'] + digits[digits.size - places..]
 }
 
-spec fn hex_pair(byte: u8) -> [u8] { [hex_digit(byte / 16), hex_digit(byte % 16)] }
+spec fn hex(bytes: [u8]) -> [u8] {
+  claim result.size == 2 * bytes.size
+
+  last = bytes.last() else return []
+  hex(bytes[..bytes.size - 1]) + [hex_digit(last / 16), hex_digit(last % 16)]
+}
 
 spec fn hex_digit(digit: u8) -> u8 {
   require digit < 16
