@@ -37,7 +37,14 @@ pub fn add_missing_field(edit out: List<u8>) {
   out.push('N')
 }
 
+// The text of a field, which is none if it's missing.
+pub spec fn written(field: [u8]?) -> [u8] {
+  if field is some(text) { escaped(text) } else { ['\\', 'N'] }
+}
+
 pub spec fn escaped(text: [u8]) -> [u8] {
+  claim text.size <= result.size <= 2 * text.size
+
   last = text.last() else return []
   escaped(text[..text.size - 1]) + escaped_byte(last)
 }

@@ -4,14 +4,16 @@
 import ./copy_text
 import ./encoder { Encoder, Flaw }
 import ./layout { FieldLayout }
+import ./nesting
 import ./values { Value }
 
 pub type RowWriter {
   pub readonly columns: List<FieldLayout>,
-  max_bytes: Int,
+  pub readonly max_bytes: Int,
   encoder: Encoder,
   pub readonly line: List<u8> = [],
 }
+  claim @encoder.max_bytes == @max_bytes
 
 pub fn RowWriter.new(take columns: List<FieldLayout>, max_bytes: Int) -> RowWriter {
   RowWriter { columns, max_bytes, encoder: Encoder.new(max_bytes) }
@@ -19,11 +21,15 @@ pub fn RowWriter.new(take columns: List<FieldLayout>, max_bytes: Int) -> RowWrit
 
 // Leaves the row in `line`, which means nothing after a failure.
 pub fn RowWriter.write(edit self, values: [Value]) fails Flaw {
+  claim succeeds == (line_for(@columns, @max_bytes, values) is not none)
+  claim if succeeds { @line == line_from(@columns, values, 0) }
   claim if succeeds { is_row(@line, @columns.size) and @line.size <= @max_bytes }
 
   encoder.check_field_count(@columns, values)
   @line.clear()
   for index, column in @columns {
+    invariant @line + line_from(@columns, values, index) == line_from(@columns, values, 0)
+
     value = values[index]
     if value is :missing {
       add_field(edit @line, index, none)
@@ -44,6 +50,7 @@ pub fn RowWriter.write(edit self, values: [Value]) fails Flaw {
 fn add_field(edit line: List<u8>, index: Size, field: [u8]?) {
   proved require has_fields(line, index)
   claim has_fields(line, index + 1)
+  claim line == old line + nesting.separator_before(index, '\t') + copy_text.written(field)
 
   if index > 0 {
     proof copy_text.joining_stays_in_row(line, ['\t'])
@@ -58,6 +65,24 @@ fn add_field(edit line: List<u8>, index: Size, field: [u8]?) {
     proof copy_text.joining_stays_in_row(line, ['\\', 'N'])
     copy_text.add_missing_field(edit line)
   }
+}
+
+// A row's line, or none if the row has to be rejected.
+pub spec fn line_for(columns: [FieldLayout], max_bytes: Int, values: [Value]) -> [u8]? {
+  line = line_from(columns, values, 0)
+  if nesting.fields_fit(columns, values) and line.size <= max_bytes { line } else { none }
+}
+
+// What's left of a row's line once `done` of its fields are written.
+pub spec fn line_from(columns: [FieldLayout], values: [Value], done: Int) -> [u8] {
+  if not (0 <= done < values.size and done < columns.size) { return ['\n'] }
+  nesting.separator_before(done, '\t')
+    + copy_text.written(field_text(columns[done], values[done]))
+    + line_from(columns, values, done + 1)
+}
+
+pub spec fn field_text(column: FieldLayout, value: Value) -> [u8]? {
+  if value is :missing { none } else { nesting.text_of(column.layout, value) }
 }
 
 // Whether a database reads this as exactly one row of that many fields, and then carries on.

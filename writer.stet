@@ -39,8 +39,23 @@ pub type Writer {
   pub readonly lines: LineMap = LineMap.new(),
 }
   claim @pending.bytes.size <= @max_chunk_bytes or @pending.lines.line_count == 1
+  claim every method {
+    identical(@row.columns, old @row.columns)
+      and @row.max_bytes == old @row.max_bytes
+      and @max_chunk_bytes == old @max_chunk_bytes
+  }
 
 pub fn Writer.new(columns: [Field], options: Options = Options {}) -> Writer fails SetupError {
+  claim if succeeds {
+    layout.describes_fields(result.row.columns, columns, options.rules)
+      and result.row.max_bytes == options.max_row_bytes
+      and result.max_chunk_bytes == options.max_chunk_bytes
+  }
+
+  claim if succeeds {
+    result.record_count == 0 and result.lines.line_count == 0 and result.pending.bytes.size == 0
+  }
+
   Writer {
     row: RowWriter.new(layout.of_fields(columns, options.rules), options.max_row_bytes),
     max_chunk_bytes: options.max_chunk_bytes,
@@ -51,6 +66,13 @@ pub fn Writer.new(columns: [Field], options: Options = Options {}) -> Writer fai
 // the row starts a new one. After a rejection, the writer is ready for the next record.
 pub fn Writer.add(edit self, values: [Value]) -> Chunk? fails Rejection {
   claim @record_count == old @record_count + 1
+
+  // A row is accepted exactly if it fits and isn't too long, and its line is that of its values.
+  claim if row.line_for(@row.columns, @row.max_bytes, values) is some(line) {
+    succeeds and @row.line == line
+  } else {
+    fails rejection and rejection.source == old @record_count
+  }
 
   // A rejected row leaves nothing behind.
   claim if fails {
@@ -101,6 +123,7 @@ pub fn Writer.flush(edit self) -> Chunk? {
 
   claim if result is some(chunk) { chunk.lines.line_count >= 1 }
   claim @pending.bytes.size == 0
+  claim identical(@lines, old @lines) and @record_count == old @record_count
 
   if @pending.bytes.is_empty() { return none }
   replace(edit @pending, Chunk {})
