@@ -61,6 +61,15 @@ spec fn escaped_byte(byte: u8) -> [u8] {
 
 // The rest of this file describes the database's side, reading from left to right.
 
+// A field's text, which is none if it's missing, and the input that's left after it.
+pub spec data FieldReading { text: [u8]?, rest: [u8] }
+
+pub spec fn next_field(input: [u8]) -> FieldReading {
+  end = input.find_where(byte => byte is '\t' | '\n' | '\r') else input.size
+  text: [u8]? = if input[..end] == ['\\', 'N'] { none } else { read_field(input[..end]) }
+  FieldReading { text, rest: input[end..] }
+}
+
 // The text of the field that `input` starts with. It ends at the first tab or line break.
 spec fn read_field(input: [u8]) -> [u8] {
   first = input.first() else return []
@@ -87,6 +96,19 @@ pub spec fn stays_in_row(input: [u8]) -> Bool {
   }
 
   input.size >= 2 and input[1] is '\\' | 't' | 'n' | 'r' | 'N' and stays_in_row(input[2..])
+}
+
+// A field is read back exactly, as missing only if it was, and the reader stops just where it ends.
+pub proof fn written_reads_back(field: [u8]?, rest: [u8]) {
+  require rest.size > 0, rest[0] is '\t' | '\n'
+  claim next_field(written(field) + rest) == FieldReading { text: field, rest }
+
+  if field is some(text) {
+    field_reads_back(text, [])
+    field_is_not_missing(text)
+    field_ends_nothing(text)
+    has_no_line_break(escaped(text))
+  }
 }
 
 // Any text is read back exactly, whatever follows its field.

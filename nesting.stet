@@ -1,5 +1,5 @@
 // Says which nested values fit a layout, and what their text is. None of this runs. The encoder is
-// proved to follow it.
+// proved to follow it, and reading.stet proves that the text reads back.
 
 import ./layout { ArrayLayout, FieldLayout, Layout, RangeLayout, RecordLayout }
 import ./quoting { Quoter }

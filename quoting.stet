@@ -146,6 +146,8 @@ spec data Reading { text: [u8], rest: [u8] }
 
 // Reads up to and including the closing quote.
 spec fn read_quoted(rules: Quoting, input: [u8]) -> Reading {
+  claim result.text.size + result.rest.size <= input.size
+
   first = input.first() else return Reading { text: [], rest: [] }
   is_pair = input.size >= 2
     and if first == rules.quote {
@@ -162,18 +164,24 @@ spec fn read_quoted(rules: Quoting, input: [u8]) -> Reading {
 
 // Reads up to the first byte that means something to the container.
 spec fn read_bare(rules: Quoting, input: [u8]) -> Reading {
+  claim result.text.size + result.rest.size <= input.size
+
   if input.size == 0 or rules.is_special(input[0]) { return Reading { text: [], rest: input } }
   later = read_bare(rules, input[1..])
   Reading { text: [input[0]] + later.text, rest: later.rest }
 }
 
-// Whether a reader finds `element` at the start of `input`, and is then left with `rest`.
-spec fn reads_as(rules: Quoting, input: [u8], element: [u8]?, rest: [u8]) -> Bool {
+// An element's text, which is none if it's missing, and the input that's left after it.
+pub spec data Element { text: [u8]?, rest: [u8] }
+
+pub spec fn read_element(rules: Quoting, input: [u8]) -> Element {
+  claim result.rest.size <= input.size
+  claim if result.text is some(text) { text.size <= input.size }
+
   is_quoted = input.size > 0 and input[0] == rules.quote
   found = if is_quoted { read_quoted(rules, input[1..]) } else { read_bare(rules, input) }
   is_missing = not is_quoted and found.text.equals_no_case_ascii(rules.missing)
-  found.rest == rest
-    and if element is some(text) { not is_missing and found.text == text } else { is_missing }
+  Element { text: if is_missing { none } else { found.text }, rest: found.rest }
 }
 
 // Under any rules, an element that's followed by a separator or a bracket is read back exactly. It
@@ -183,7 +191,8 @@ pub proof fn element_reads_back(quoter: Quoter, element: [u8]?, rest: [u8]) {
   require rest[0] == quoter.rules.separator
     or rest[0] == quoter.rules.close
     or quoter.rules.is_special(rest[0])
-  claim reads_as(quoter.rules, quoter.written(element) + rest, element, rest)
+  claim read_element(quoter.rules, quoter.written(element) + rest)
+    == Element { text: element, rest }
 
   if element is some(text) and not is_bare(quoter.rules, text) {
     quoted_reads_back(quoter.rules, text, [quoter.rules.quote] + rest)

@@ -5,6 +5,7 @@ import ./copy_text
 import ./encoder { Encoder, Flaw }
 import ./layout { FieldLayout }
 import ./nesting
+import ./reading { Parts, Tree }
 import ./values { Value }
 
 pub type RowWriter {
@@ -24,6 +25,9 @@ pub fn RowWriter.write(edit self, values: [Value]) fails Flaw {
   claim succeeds == (line_for(@columns, @max_bytes, values) is not none)
   claim if succeeds { @line == line_from(@columns, values, 0) }
   claim if succeeds { is_row(@line, @columns.size) and @line.size <= @max_bytes }
+  claim if succeeds { reads_as(@columns, @line, values) } by {
+    row_reads_back(@columns, values, 0, [])
+  }
 
   encoder.check_field_count(@columns, values)
   @line.clear()
@@ -92,6 +96,46 @@ pub spec fn is_row(line: [u8], field_count: Int) -> Bool {
 
 spec fn has_fields(text: [u8], field_count: Int) -> Bool {
   copy_text.stays_in_row(text) and text.count(byte => byte == '\t') == max(field_count - 1, 0)
+}
+
+// Whether a database finds just these values in the line, at every depth.
+pub spec fn reads_as(columns: [FieldLayout], line: [u8], values: [Value]) -> Bool {
+  read_row(columns, line, 0)
+    == Parts { trees: values.map(value => reading.tree_of(value)), rest: [] }
+}
+
+// Reads the rest of a row, of which `done` fields have been read.
+spec fn read_row(columns: [FieldLayout], input: [u8], done: Int) -> Parts? {
+  require done >= 0
+  decreases columns.size - done
+
+  if done >= columns.size {
+    return Parts { trees: [], rest: try reading.after_mark('\n', input) }
+  }
+
+  field = copy_text.next_field(try reading.after_separator(done, '\t', input))
+  tree = if field.text is some(text) {
+    try reading.read_value(columns[done].layout, text)
+  } else {
+    Tree.missing
+  }
+
+  later = try read_row(columns, field.rest, done + 1)
+  Parts { trees: [tree] + later.trees, rest: later.rest }
+}
+
+// A row that fits is read back exactly, whatever follows it, and the reader stops where it ends.
+pub proof fn row_reads_back(columns: [FieldLayout], values: [Value], done: Int, rest: [u8]) {
+  require nesting.fields_fit(columns, values), 0 <= done <= values.size
+  claim read_row(columns, line_from(columns, values, done) + rest, done)
+    == Parts { trees: values.map(value => reading.tree_of(value))[done..], rest }
+
+  if done < values.size {
+    later = line_from(columns, values, done + 1) + rest
+    copy_text.written_reads_back(field_text(columns[done], values[done]), later)
+    if values[done] is not :missing { reading.value_reads_back(columns[done].layout, values[done]) }
+    row_reads_back(columns, values, done + 1, rest)
+  }
 }
 
 pub proof fn has_one_newline(line: [u8], field_count: Int) {

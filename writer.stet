@@ -74,6 +74,9 @@ pub fn Writer.add(edit self, values: [Value]) -> Chunk? fails Rejection {
     fails rejection and rejection.source == old @record_count
   }
 
+  // The database reads back the values that were given.
+  claim if succeeds { row.reads_as(@row.columns, @row.line, values) }
+
   // A rejected row leaves nothing behind.
   claim if fails {
     identical(@pending, old @pending) and identical(@lines, old @lines)
