@@ -5,10 +5,12 @@
 
 pub module
 
+import ./collector { Collector }
 import ./conversions
 import ./layout
 import ./line_map
 import ./quoting
+import ./row
 import ./values
 import ./writer
 
@@ -29,6 +31,7 @@ pub type RangeQuoting = layout.RangeQuoting
 pub const postgres: Rules = layout.postgres
 
 // What comes back.
+pub type Load = collector.Load
 pub type Writer = writer.Writer
 pub type Chunk = writer.Chunk
 pub type LineMap = line_map.LineMap
@@ -36,9 +39,6 @@ pub type Rejection = writer.Rejection
 pub type Problem = values.Problem
 pub type Mismatch<T> = values.Mismatch<T>
 pub type SetupError = layout.SetupError
-
-// `lines` counts through all the chunks, as a database does if they're sent as one load.
-pub data Load { chunks: List<Chunk>, lines: LineMap, rejections: List<Rejection> }
 
 // Writes a line for each record whose values fit the columns, and a rejection for each other one.
 // `values_of` returns a record's values, in the order of the columns.
@@ -52,20 +52,27 @@ pub fn write<Record: Any, E>(
     result.lines.line_count + result.rejections.size == records.size
   }
 
-  var output = Writer.new(columns, options)
-  var chunks = List<Chunk>(), rejections = List<Rejection>()
-  for record in records {
-    row = values_of(record)
-    full = output.add(row) catch rejection {
-      rejections.push(rejection)
-      continue
-    }
-
-    if take full is some(chunk) { chunks.push(chunk) }
+  // Just the records that fit are written, in order, and the maps and rejections lead back to them.
+  spec layouts = layout.of_fields(columns, options.rules)
+  spec wanted =
+    records.map(record => row.line_for(layouts, options.max_row_bytes, values_of(record)))
+  claim if succeeds {
+    collector.is_load_of(result, wanted, options.max_chunk_bytes)
   }
 
-  if take output.flush() is some(chunk) { chunks.push(chunk) }
-  Load { chunks, lines: output.lines, rejections }
+  var load = Collector.new(Writer.new(columns, options))
+  spec fresh = load.output
+  for done, record in records {
+    invariant load.output.has_setup_of(fresh) and load.wanted.size == done
+    invariant every i in 0..done {
+      values_of(records[i]) returns found and load.wanted[i] == fresh.line_for(found)
+    }
+
+    load.add(values_of(record))
+  }
+
+  prove load.wanted == wanted
+  load.finish()
 }
 
 // Converts text, a Bool, an Int, an F64, a date or a Moment. A List becomes an array, none becomes

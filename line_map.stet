@@ -28,10 +28,16 @@ pub fn LineMap.source_of(self, line: Int) -> Int? {
   run.first_source + (line - run.first_line)
 }
 
+// The record that each line leads to.
+internal spec fn LineMap.sources(self) -> [Int] {
+  range_list(0, @line_count).map(index => @source_of(index + 1) else never)
+}
+
 internal fn LineMap.add_line(edit self, source: Size) {
   claim @line_count == old @line_count + 1
   claim @source_of(@line_count) == source
   claim every line in 1..@line_count { @source_of(line) == (old self).source_of(line) }
+  claim @sources() == (old self).sources() + [source]
 
   line = @line_count + 1
   continues_run = @runs.last() is some(run) and source - run.first_source == line - run.first_line

@@ -30,24 +30,21 @@ Rejection is Shown {
 }
 
 pub type Writer {
-  row: RowWriter,
-  max_chunk_bytes: Size,
-  pending: Chunk = Chunk {},
+  internal readonly row: RowWriter,
+  internal readonly max_chunk_bytes: Size,
+  internal readonly pending: Chunk = Chunk {},
   // How many records have been given, whether or not they were accepted.
   pub readonly record_count: Size = 0,
   // Its lines count from the first row of the first chunk.
   pub readonly lines: LineMap = LineMap.new(),
 }
   claim @pending.bytes.size <= @max_chunk_bytes or @pending.lines.line_count == 1
-  claim every method {
-    identical(@row.columns, old @row.columns)
-      and @row.max_bytes == old @row.max_bytes
-      and @max_chunk_bytes == old @max_chunk_bytes
-  }
+  claim every method { @has_setup_of(old self) }
 
 pub fn Writer.new(columns: [Field], options: Options = Options {}) -> Writer fails SetupError {
   claim if succeeds {
     layout.describes_fields(result.row.columns, columns, options.rules)
+      and identical(result.row.columns, layout.of_fields(columns, options.rules))
       and result.row.max_bytes == options.max_row_bytes
       and result.max_chunk_bytes == options.max_chunk_bytes
   }
@@ -68,7 +65,7 @@ pub fn Writer.add(edit self, values: [Value]) -> Chunk? fails Rejection {
   claim @record_count == old @record_count + 1
 
   // A row is accepted exactly if it fits and isn't too long, and its line is that of its values.
-  claim if row.line_for(@row.columns, @row.max_bytes, values) is some(line) {
+  claim if @line_for(values) is some(line) {
     succeeds and @row.line == line
   } else {
     fails rejection and rejection.source == old @record_count
@@ -132,8 +129,19 @@ pub fn Writer.flush(edit self) -> Chunk? {
   replace(edit @pending, Chunk {})
 }
 
+internal spec fn Writer.line_for(self, values: [Value]) -> [u8]? {
+  row.line_for(@row.columns, @row.max_bytes, values)
+}
+
+internal spec fn Writer.has_setup_of(self, other: Writer) -> Bool {
+  identical(@row.columns, other.row.columns)
+    and @row.max_bytes == other.row.max_bytes
+    and @max_chunk_bytes == other.max_chunk_bytes
+}
+
 spec fn adds_line(before: LineMap, after: LineMap, source: Int) -> Bool {
   after.line_count == before.line_count + 1
     and after.source_of(after.line_count) == source
+    and after.sources() == before.sources() + [source]
     and every line in 1..after.line_count { after.source_of(line) == before.source_of(line) }
 }
