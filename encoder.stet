@@ -1,6 +1,9 @@
 // Checks a value against its layout, and writes it as the text that its type's parser expects.
 // Each element is written in full and then quoted where it stands, so the innermost escapes come
 // first. The recursion follows the layout, so a value can't make it deeper than its column's type.
+//
+// Each method claims that it adds the text that nesting.stet describes, and that it only fails if
+// the value doesn't fit or that text would pass the limit.
 
 import ./layout { ArrayLayout, FieldLayout, Layout, RangeLayout, RecordLayout }
 import ./nesting
@@ -14,20 +17,28 @@ pub data Flaw { path: Text = "", problem: Problem }
 
 pub fn Flaw.inside(take self, step: Str) -> Flaw { Flaw { path: step + @path, problem: @problem } }
 
+// Brackets and short scalars are written before they're measured, and can pass the limit by this.
+pub const slack = scalars.max_short_size
+
 // It keeps its buffers from one value to the next.
 pub type Encoder {
-  pub readonly max_bytes: Int,
+  pub readonly max_bytes: Size,
   pub readonly text: List<u8> = [],
   scratch: List<u8> = [],
 }
+  // Text is within the limit and the slack when it's quoted, which at most doubles it.
+  claim @text.size <= 2 * (@max_bytes + slack) + 2
+  claim @scratch.size <= @max_bytes + slack
 
-pub fn Encoder.new(max_bytes: Int) -> Encoder { Encoder { max_bytes } }
+pub fn Encoder.new(max_bytes: Size) -> Encoder { Encoder { max_bytes } }
 
 // Leaves the value's text in `text`. A missing value has none, so that's for the caller to write.
 pub fn Encoder.encode(edit self, layout: Layout, value: Value) fails Flaw {
+  proved require least_size(layout, value) <= @max_bytes
   spec fits = nesting.fits(layout, value)
   spec whole = nesting.text_of(layout, value)
   claim if succeeds { fits and @text == whole } else { not fits or whole.size > @max_bytes }
+  claim if succeeds { @text.size <= @max_bytes + slack }
 
   @text.clear()
   @add(layout, value)
@@ -61,9 +72,11 @@ pub fn least_size(layout: Layout, value: Value) -> Size {
 fn Encoder.check_room(self, size: Size) fails Flaw { check_size(@text.size + size, @max_bytes) }
 
 fn Encoder.add(edit self, layout: Layout, value: Value) fails Flaw {
+  proved require @text.size + least_size(layout, value) <= @max_bytes
   spec fits = nesting.fits(layout, value)
   spec whole = old @text + nesting.text_of(layout, value)
   claim if succeeds { fits and @text == whole } else { not fits or whole.size > @max_bytes }
+  claim if succeeds { @text.size <= @max_bytes + slack }
 
   match layout {
     :scalar(expected) => scalars.add(edit @text, expected, value) catch problem {
@@ -82,11 +95,9 @@ fn Encoder.add_element(edit self, quoter: Quoter, layout: Layout, value: Value) 
   spec fits = value is :missing or nesting.fits(layout, value)
   spec whole = old @text + nesting.element_text(quoter, layout, value)
   claim if succeeds { fits and @text == whole } else { not fits or whole.size > @max_bytes }
+  claim if succeeds { @text.size <= @max_bytes }
 
-  if value is :missing {
-    @check_room(quoter.rules.missing.size)
-    return quoter.add_missing(edit @text)
-  }
+  if value is :missing { return @add_missing(quoter) }
 
   @check_room(least_size(layout, value))
   start = @text.size
@@ -97,15 +108,21 @@ fn Encoder.add_element(edit self, quoter: Quoter, layout: Layout, value: Value) 
   @check_room(0)
 }
 
+fn Encoder.add_missing(edit self, quoter: Quoter) fails Flaw {
+  @check_room(quoter.rules.missing.size)
+  quoter.add_missing(edit @text)
+}
+
 // `first` is the array's first list at this depth, which all the others have to match in size.
 fn Encoder.add_array(edit self, array: ArrayLayout, dimensions: Int, items: [Value], first: [Value])
     fails Flaw {
-  proved require dimensions >= 1
+  proved require 1 <= dimensions <= array.dimensions
   spec sizes = nesting.first_sizes(dimensions, first)
   spec fits = nesting.is_rectangular(array.element, sizes, items)
   spec whole =
     old @text + [array.quoter.rules.open] + nesting.items_from(array, dimensions, items, 0)
   claim if succeeds { fits and @text == whole } else { not fits or whole.size > @max_bytes }
+  claim if succeeds { @text.size <= @max_bytes + dimensions + 1 }
 
   if items.size != first.size { fail Flaw { problem: :ragged_array } }
 
@@ -144,9 +161,11 @@ fn inner_items(value: Value) -> [Value] fails Flaw {
 }
 
 fn Encoder.add_record(edit self, record: RecordLayout, value: Value) fails Flaw {
+  proved require @text.size <= @max_bytes
   spec fits = nesting.fits(:record(record), value)
   spec whole = old @text + nesting.text_of(:record(record), value)
   claim if succeeds { fits and @text == whole } else { not fits or whole.size > @max_bytes }
+  claim if succeeds { @text.size <= @max_bytes + 2 }
 
   :record(found) = value else fail Flaw { problem: values.wrong_type("record", value) }
   check_field_count(record.fields, found)
@@ -166,9 +185,11 @@ fn Encoder.add_record(edit self, record: RecordLayout, value: Value) fails Flaw 
 }
 
 fn Encoder.add_range(edit self, range: RangeLayout, value: Value) fails Flaw {
+  proved require @text.size + least_size(:range(range), value) <= @max_bytes
   spec fits = nesting.fits(:range(range), value)
   spec whole = old @text + nesting.text_of(:range(range), value)
   claim if succeeds { fits and @text == whole } else { not fits or whole.size > @max_bytes }
+  claim if succeeds { @text.size <= @max_bytes + 1 }
 
   rules = range.rules
   if value is :empty_range { return @text.extend(rules.empty) }
@@ -190,9 +211,10 @@ fn Encoder.add_bound(edit self, range: RangeLayout, bound: Bound) fails Flaw {
   spec fits = nesting.bound_fits(range.bound, bound)
   spec whole = old @text + nesting.bound_text(range, bound)
   claim if succeeds { fits and @text == whole } else { not fits or whole.size > @max_bytes }
+  claim if succeeds { @text.size <= @max_bytes }
 
   match bound {
-    :unbounded => range.quoter.add_missing(edit @text)
+    :unbounded => @add_missing(range.quoter)
     :inclusive(value) | :exclusive(value) => {
       // It would be read as unbounded, which turns "unknown" into "forever".
       if value is :missing { fail Flaw { problem: :missing_bound } }

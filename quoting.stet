@@ -74,6 +74,7 @@ pub fn Quoter.add_missing(self, edit out: List<u8>) {
 pub fn Quoter.finish_element(self, edit out: List<u8>, start: Size, edit scratch: List<u8>) {
   require start <= out.size
   claim out == (old out)[..start] + @written((old out)[start..])
+  claim scratch.size <= max(old scratch.size, old out.size)
 
   if @can_be_bare(out[start..]) { return }
 
@@ -116,7 +117,7 @@ fn Quoter.add_escaped(self, edit out: List<u8>, text: [u8]) {
 
 // The text of an element, which is none if it's missing.
 pub spec fn Quoter.written(self, element: [u8]?) -> [u8] {
-  claim if element is some(text) { result.size >= text.size }
+  claim if element is some(text) { text.size <= result.size <= 2 * text.size + 2 }
 
   text = element else return @rules.missing.bytes
   if is_bare(@rules, text) { text } else { [@rules.quote] + escaped(@rules, text) + [@rules.quote] }

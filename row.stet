@@ -10,13 +10,16 @@ import ./values { Value }
 
 pub type RowWriter {
   pub readonly columns: List<FieldLayout>,
-  pub readonly max_bytes: Int,
+  pub readonly max_bytes: Size,
   encoder: Encoder,
   pub readonly line: List<u8> = [],
 }
   claim @encoder.max_bytes == @max_bytes
 
-pub fn RowWriter.new(take columns: List<FieldLayout>, max_bytes: Int) -> RowWriter {
+  // However wide a row is, only one field gets past the limit, and its escapes at most double it.
+  claim @line.size <= 3 * @max_bytes + 2 * encoder.slack + 1
+
+pub fn RowWriter.new(take columns: List<FieldLayout>, max_bytes: Size) -> RowWriter {
   RowWriter { columns, max_bytes, encoder: Encoder.new(max_bytes) }
 }
 
@@ -33,6 +36,7 @@ pub fn RowWriter.write(edit self, values: [Value]) fails Flaw {
   @line.clear()
   for index, column in @columns {
     invariant @line + line_from(@columns, values, index) == line_from(@columns, values, 0)
+    invariant @line.size <= @max_bytes
 
     value = values[index]
     if value is :missing {

@@ -8,9 +8,13 @@ import ./values { Places, Problem, Type, Value }
 const first_moment = time.Date { year: 1, month: 1, day: 1 }.start_of_day()
 const end_of_moments = time.Date { year: 9999, month: 12, day: 31 }.start_of_day() + 24h
 
+// No scalar's text is longer than this, unless it's text or bytes.
+pub const max_short_size = 100
+
 pub fn add(edit out: List<u8>, expected: Type, value: Value) fails Problem {
   claim succeeds == fits(expected, value)
-  claim if succeeds { out == old out + written(value) }
+  claim if succeeds { out == old out + written(value) } else { out == old out }
+  claim if value is not :text(_) | :bytes(_) { out.size <= old out.size + max_short_size }
 
   match value {
     :text(text) if expected is :text | :text_separated_by(_) => {
