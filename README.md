@@ -93,30 +93,50 @@ its message to your record.
 | Field | Default | |
 |-|-|-|
 | `max_chunk_bytes` | 1 MiB | A row that's longer gets a chunk of its own. |
-| `max_row_bytes` | 10^9 | A longer row is rejected. Each level of nesting can double a value's size, and a row can take a few times this limit in memory before it's rejected. |
+| `max_row_bytes` | 10^9 | A longer row is rejected. Each level of nesting can double a value's size. However wide or deep a row is, its buffers hold at most six times this limit, plus about 500 bytes. |
 | `rules` | `postgres` | The `Quoting` of arrays, records and ranges: brackets, separator, quote, escape, the word for a missing element, and other characters that need quotes. |
 
 To change a rule, write `Rules { ..postgres, array: Quoting { ..postgres.array, separator: '|' } }`.
 Rules that would be ambiguous fail with a `SetupError` before any row is written.
 
 ## What's proved
-The proofs are against descriptions of a reader in copy_text.stet and quoting.stet.
+These hold for any columns and any quoting rules that are accepted.
+- A row is accepted exactly if its values fit the columns and its line is within `max_row_bytes`. So
+  a mistyped field or a ragged array is always rejected, at any depth, and a good row never is.
+- An accepted row reads back as the values that were given: the same arrays, records and bounds,
+  with each scalar's text unchanged. A value is read as missing only if it was, so a missing value,
+  an empty string and the word NULL stay apart at every depth.
 - An accepted row is exactly one line, with one field for each column. No value can end its field,
   its row or the load.
-- A field's escapes read back as the same text, and no text is written as the mark of a missing field.
-- Under any rules that are accepted, one element of one container reads back as the same text, ends
-  where it should, and is read as missing only if it was.
-- When a `Writer` rejects a row, its output and line maps stay as they were. When it accepts one, it
-  adds that whole line after the earlier ones, and both maps lead from the line to its record.
-- A chunk ends with a whole line, and has as many lines as its map.
-- `write` gives as many lines and rejections, together, as there are records.
+- When a `Writer` rejects a row, its output and line maps stay as they were, and the rejection has
+  that record's position. When it accepts one, it adds that whole line after the earlier ones, and
+  both maps lead from the line to its record.
+- `write`'s chunks hold the lines of the accepted records, once each and in order, and nothing else.
+  Both maps lead from each line to its record, and each other record has exactly one rejection. No
+  chunk is empty, or over `max_chunk_bytes` unless it's a single row.
+- The buffers that a row is written in hold at most six times `max_row_bytes`, plus 503 bytes,
+  whether it's accepted or not.
+
+### Where the proofs stop
+- "Reads back" is against a description of a reader, in reading.stet, row.stet, quoting.stet and
+  copy_text.stet, and not against PostgreSQL. It stops at a scalar's text, and doesn't parse that.
+- "Fit" is defined in nesting.stet, scalars.stet and ranges.stet. scalars.stet also defines each
+  scalar's text, but for a float, a date or a timestamp, that's whatever Stet's library prints.
+- The claim on `write` is for a `values_of` that has no effects. Its loop is proved here for the
+  demo's records. The rest of its work, in collector.stet, is proved for any rows.
+- The limit on buffers counts their bytes. It leaves out their spare capacity, your own values, the
+  chunks, the line maps and the rejections.
+- The proofs are about calls that return or fail. Indexes and arithmetic that aren't proved safe are
+  checked at run time, and so is the stack, whose depth follows that of your column types.
 
 ## What's only tested
-- That the levels add up to the right nested value, and that just the right rows are rejected.
-  Generated types and values are compared with an independent reader and a plain statement of what
-  fits, under PostgreSQL's rules and under very different ones.
-- The text of numbers, dates and bytes, the checks on ranges, the refusal of ambiguous rules, and
-  that `write` collects the chunks in order.
+- That a scalar's text parses to the same value, and that chunks are UTF-8 with no NUL. Generated
+  rows, with every type of scalar and under generated quoting rules, are compared with an independent
+  reader and a separate statement of what fits.
+- A rejection's path and problem, which rules and types are refused at setup, that a chunk is filled
+  before the next is started, and the conversions by `value` and `decimal`.
+- The real memory that it takes to reject a row. test/row_memory.stet allows ten times the limit, for
+  wide rows, long values and long arrays.
 
 The tests need no database. As a one-time check, some 8,000 generated rows of 400 random types were
 loaded into PostgreSQL 15, and each matched the same value built in SQL.
