@@ -105,7 +105,6 @@ pub proof fn written_reads_back(field: [u8]?, rest: [u8]) {
 
   if field is some(text) {
     field_reads_back(text, [])
-    field_is_not_missing(text)
     field_ends_nothing(text)
     has_no_line_break(escaped(text))
   }

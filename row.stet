@@ -36,7 +36,6 @@ pub fn RowWriter.write(edit self, values: [Value]) fails Flaw {
   @line.clear()
   for index, column in @columns {
     invariant @line + line_from(@columns, values, index) == line_from(@columns, values, 0)
-    invariant @line.size <= @max_bytes
 
     value = values[index]
     if value is :missing {

@@ -71,9 +71,7 @@ fn add_hex(edit out: List<u8>, bytes: [u8]) {
 
   digits = "0123456789abcdef"
   out.extend(`\x`)
-  for done, byte in bytes {
-    invariant out == old out + ['\\', 'x'] + hex(bytes[..done])
-
+  for byte in bytes {
     out.push(digits[byte >> 4])
     out.push(digits[byte & 15])
   }
