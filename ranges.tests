@@ -34,3 +34,11 @@ test "an integer range can't need a bound past the largest integer" {
   expect problem(:int16, :unbounded, :inclusive(:int(32767))) is none
   expect problem(:int64, :unbounded, :inclusive(largest)) is none
 }
+
+test "a range that's empty at the largest integer is accepted" {
+  (bound_type, largest) = each((Type.int32, 2147483647), (Type.int64, Int.max_value()))
+  last = Value.int(largest)
+  expect problem(bound_type, :exclusive(last), :inclusive(last)) is none
+  expect problem(bound_type, :exclusive(last), :exclusive(last)) is none
+  expect problem(bound_type, :inclusive(last), :inclusive(last)) == :out_of_range
+}
