@@ -1,9 +1,12 @@
 // Finds the ranges that are well formed, but that the database would still refuse.
 
+import ./nesting
 import ./scalars
 import ./values { Bound, Problem, Type, Value }
 
 pub fn problem(bound_type: Type, lower: Bound, upper: Bound) -> Problem? {
+  proved require nesting.bound_fits(:scalar(bound_type), lower)
+  proved require nesting.bound_fits(:scalar(bound_type), upper)
   claim (result is none) == can_be_stored(bound_type, lower, upper)
 
   if lower is :inclusive(low) | :exclusive(low)
@@ -44,9 +47,23 @@ pub spec fn can_be_stored(bound_type: Type, lower: Bound, upper: Bound) -> Bool 
   }
 
   if bound_type is not :int32 | :int64 { return true }
+
+  // The database stores such a range as empty, or else as [start,end), and both have to fit.
+  start: Int? = match lower {
+    :inclusive(:int(number)) => number
+    :exclusive(:int(number)) => number + 1
+    else => none
+  }
+
+  end: Int? = match upper {
+    :inclusive(:int(number)) => number + 1
+    :exclusive(:int(number)) => number
+    else => none
+  }
+
+  if start is some(first) and end is some(after_last) and first >= after_last { return true }
   overflow = if bound_type is :int32 { 1 << 31 } else { 1 << 63 }
-  not (lower is :exclusive(:int(first)) and first + 1 == overflow)
-    and not (upper is :inclusive(:int(last)) and last + 1 == overflow)
+  (start else 0) < overflow and (end else 0) < overflow
 }
 
 spec fn are_in_order(low: Value, high: Value) -> Bool {

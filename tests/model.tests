@@ -47,6 +47,7 @@ fn span_fits(bound: Type, span: Span) -> Bool {
   if not fits(bound, span.lower) or not fits(bound, span.upper) { return false }
   if span.has_lower and span.lower is :missing { return false }
   if span.has_upper and span.upper is :missing { return false }
+  if span.lower == span.upper and not (span.has_lower and span.has_upper) { return true }  // Empty.
   if not span.has_lower and is_last(bound, span.lower) { return false }
   if span.has_upper and is_last(bound, span.upper) { return false }
   not (span.lower is :leaf(low) and span.upper is :leaf(high) and is_below(high, low))
