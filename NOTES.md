@@ -22,7 +22,7 @@
 - A missing row of a two-dimensional array makes it ragged. A missing element doesn't.
 - Dates and timestamps have to be in the years 1 to 9999. Timestamps are written in UTC.
 - A range of int32 or int64 can't end by including the type's largest value, or start by excluding
-  it, since PostgreSQL would add 1 to it.
+  it, since PostgreSQL would add 1 to it. It can if that leaves it empty, as in `(max,max]`.
 - Equal bounds are accepted, and NaN is above every other float, as in PostgreSQL.
 - A rejection names only the first problem in its row, and never repeats the value. A row is
   `:too_large` as soon as it's known to pass the limit, so a wrong value after that isn't found.

@@ -18,7 +18,11 @@ pub fn problem(bound_type: Type, lower: Bound, upper: Bound) -> Problem? {
   // The database stores (1,5] as [2,6), and that step can overflow. It has no such range of int16.
   if bound_type is :int16 { return none }
   largest = try scalars.largest_int(bound_type)
-  if lower is :exclusive(:int(first)) and first == largest { return :out_of_range }
+  if lower is :exclusive(:int(first)) and first == largest {
+    // An upper bound can only be equal to it, and then the range is stored as empty.
+    return if upper is :unbounded { :out_of_range } else { none }
+  }
+
   if upper is :inclusive(:int(last)) and last == largest { return :out_of_range }
   none
 }
