@@ -12,3 +12,9 @@ test "the demo prints the two good routes" {
     `\.`,
   ]
 }
+
+test "the demo tells the database that the rows are in UTF-8" {
+  var stdout = FakeStdout.new()
+  _ = with Console, Stdout = edit stdout, Log = FakeLog.new() { main() }
+  expect stdout.out.utf8_lossy().lines()[2] == "copy routes from stdin (encoding 'UTF8');"
+}
