@@ -26,6 +26,7 @@ fn main() {
   // Logs "record 0, at id: the value is outside its type's range".
   for rejection in load.rejections { Log.line("{rejection}") }
 
+  // Send these after COPY posts FROM STDIN (ENCODING 'UTF8').
   // Prints 7, a tab, and {NULL,"","NULL","a\\"b"}
   for chunk in load.chunks { Stdout.write(chunk.bytes) }
 
@@ -37,9 +38,12 @@ fn main() {
 demo/main.stet is a longer example, with records and ranges inside an array.
 
 ## Chunks and line numbers
-The chunks are UTF-8, and have no `COPY` command or end marker. If you send them all as one `COPY`,
-look up a line in `load.lines`. If you send each as its own, use `chunk.lines`. Lines count from 1,
-and records from 0, with the rejected ones included.
+The chunks are UTF-8, and have no `COPY` command or end marker. **Name the encoding in your command,**
+as in `COPY posts FROM STDIN (ENCODING 'UTF8')`. Otherwise PostgreSQL uses the connection's, and if
+that's another one, it can garble text or end the load early, with no error.
+
+If you send all the chunks as one `COPY`, look up a line in `load.lines`. If you send each as its
+own, use `chunk.lines`. Lines count from 1, and records from 0, with the rejected ones included.
 
 For more rows than fit in memory, use a `Writer`, which holds one chunk at a time:
 

@@ -47,7 +47,9 @@ fn main() {
   for rejection in load.rejections { Log.line("left out {rejection}") }
 
   Console.print(create_table)
-  Console.print("copy routes from stdin;")
+
+  // Otherwise the database reads the rows in the connection's encoding, and may misread them.
+  Console.print("copy routes from stdin (encoding 'UTF8');")
   for chunk in load.chunks { Stdout.write(chunk.bytes) }
   Console.print(`\.`)
 
