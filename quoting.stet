@@ -163,11 +163,18 @@ spec fn read_quoted(rules: Quoting, input: [u8]) -> Reading {
   Reading { text: [input[size - 1]] + later.text, rest: later.rest }
 }
 
+// Whether a byte means something outside quotes. It's apart from `is_special`, so that a mark which
+// the code forgets to quote is still one to the reader.
+spec fn has_meaning(rules: Quoting, byte: u8) -> Bool {
+  [rules.open, rules.close, rules.separator, rules.quote, rules.escape].has(byte)
+    or (byte < 128 and rules.also_quoted.has(byte))
+}
+
 // Reads up to the first byte that means something to the container.
 spec fn read_bare(rules: Quoting, input: [u8]) -> Reading {
   claim result.text.size + result.rest.size <= input.size
 
-  if input.size == 0 or rules.is_special(input[0]) { return Reading { text: [], rest: input } }
+  if input.size == 0 or has_meaning(rules, input[0]) { return Reading { text: [], rest: input } }
   later = read_bare(rules, input[1..])
   Reading { text: [input[0]] + later.text, rest: later.rest }
 }
