@@ -114,7 +114,7 @@ These hold for any columns and any quoting rules that are accepted.
   its row or the load.
 - When a `Writer` rejects a row, its output and line maps stay as they were, and the rejection has
   that record's position. When it accepts one, it adds that whole line after the earlier ones, and
-  both maps lead from the line to its record.
+  both maps lead from the line to its record. It starts a new chunk only if the line doesn't fit.
 - `write`'s chunks hold the lines of the accepted records, once each and in order, and nothing else.
   Both maps lead from each line to its record, and each other record has exactly one rejection. No
   chunk is empty, or over `max_chunk_bytes` unless it's a single row.
@@ -137,8 +137,8 @@ These hold for any columns and any quoting rules that are accepted.
 - That a scalar's text parses to the same value, and that chunks are UTF-8 with no NUL. Generated
   rows, with every type of scalar and under generated quoting rules, are compared with an independent
   reader and a separate statement of what fits.
-- A rejection's path and problem, which rules and types are refused at setup, that a chunk is filled
-  before the next is started, and the conversions by `value` and `decimal`.
+- A rejection's path and problem, which rules and types are refused at setup, that `write` fills its
+  chunks as a `Writer` does, and the conversions by `value` and `decimal`.
 - The real memory that it takes to reject a row. test/row_memory.stet allows ten times the limit, for
   wide rows, long values and long arrays.
 

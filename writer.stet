@@ -89,6 +89,12 @@ pub fn Writer.add(edit self, values: [Value]) -> Chunk? fails Rejection {
     }
   }
 
+  // A chunk is returned just when it has rows, and no room for this one.
+  spec used = old @pending.bytes.size
+  claim if succeeds {
+    (result is not none) == (used > 0 and used + @row.line.size > @max_chunk_bytes)
+  }
+
   // Both maps lead from the new line to this record, and from the other lines where they did.
   claim if succeeds { adds_line(old @lines, @lines, old @record_count) }
   claim if succeeds {
