@@ -62,6 +62,16 @@ test "the caller's own failure is passed on" {
   expect write(columns, [0], _ => fail Unreadable {}) fails Unreadable {}
 }
 
+test "a `values_of` with effects is called once for each record, in order" {
+  var calls = 0
+  load = write(columns, ["a", "\u{0}", "c"], sensor => {
+    calls += 1
+    [:text(sensor), :int(calls)]
+  })
+
+  expect texts(load) == ["a\t1\nc\t3\n"] and calls == 3
+}
+
 type Usd = Decimal(2)
 
 test "ordinary values are converted" {

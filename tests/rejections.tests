@@ -1,0 +1,61 @@
+import bulkload { Field, Problem, Type, Writer }
+import random
+import ./model { fits }
+import ./reader { Tree }
+import ./samples
+
+// A value inside a row. `parent` is the container that it's directly in.
+data Place { declared: Type, tree: Tree, parent: Tree = :missing }
+
+// A step is an index, the name of a field, "lower" or "upper".
+fn Place.inside(self, step: Str) -> Place? {
+  (declared, tree) = match (@declared, @tree) {
+    (:array(element), :array(items)) => (element, items[try step.to_int()])
+    (:record(fields), :record(found)) => {
+      index = try fields.find_where(field => field.name == step)
+      (fields[index].type, found[index])
+    }
+    (:range(bound), :range(span)) if step == "lower" => (bound, span.lower)
+    (:range(bound), :range(span)) if step == "upper" => (bound, span.upper)
+    else => return none
+  }
+
+  Place { declared, tree, parent: @tree }
+}
+
+fn Place.has(self, problem: Problem) -> Bool {
+  is_wrong = not fits(@declared, @tree)
+  match problem {
+    :wrong_type(kinds) => is_wrong and kinds.expected != kinds.found
+    :wrong_field_count(counts) => is_wrong
+      and @declared is :record(fields)
+      and @tree is :record(found)
+      and (fields.size, found.size) == (counts.expected, counts.found)
+    :ragged_array =>
+      @declared is :array(_) and @parent is :array(_) and @tree is :missing | :array(_)
+    :empty_inner_array => @tree is :array(items) and items.all(item => item == :array([]))
+    :missing_bound => @parent is :range(_) and @tree is :missing
+    :reversed_range => is_wrong and @tree is :range(_)
+    :out_of_range => is_wrong and @tree is :leaf(:int(_) | :date(_) | :timestamp(_)) | :range(_)
+    :nul_in_text => @tree is :leaf(:text(text)) and text.has(0)
+    :too_large(_) => false
+  }
+}
+
+test "a rejection's path leads to a value that has its problem" (seed: u32) {
+  var rng = random.new(seed)
+  columns: List<Field> = [Field { name: "column", type: samples.any_type(edit rng, 4) }]
+  var writer = Writer.new(columns) catch _ { panic("the samples' types are sound") }
+  for _ in 0..50 {
+    tree = samples.any_tree(edit rng, columns[0].type)
+    _ = writer.add([samples.value_of(tree)]) catch rejection {
+      var place = Place { declared: :record(columns), tree: :record([tree]) }
+      for step in rejection.path.replace("]", "").replace("[", ".").split('.') {
+        place = place.inside(step) else panic("{rejection.path} leads nowhere")
+      }
+
+      expect place.has(rejection.problem)
+      continue
+    }
+  }
+}
