@@ -6,6 +6,14 @@
   The caller can change the rules of each container, but not those of the row around them.
 - SPEC.md doesn't say whether line numbers count from the start of the load or of each chunk. That
   depends on whether the chunks are sent as one `COPY` or as one each, so there's a map for both.
+- SPEC.md says that no value can end the load early. That's taken to mean by its text, but a value
+  that PostgreSQL refuses also fails the whole `COPY`. Should the package reject these two as well?
+  - A range whose bounds are text or containers, in the wrong order. It's written today. Containers
+    could be compared in PostgreSQL's default order, but text would need the column's collation.
+  - An array that's too large to store, though its line is within the default `max_row_bytes`. It's
+    written today. A lower default would stop it, but would also reject long texts that load now.
+- Should a caller be made to call `flush`? A `Writer` that's dropped loses its last rows with no
+  error. `must finish` would make that a compile error, but every caller would have to change.
 
 ## Rules that must always hold
 1. What the database reads is what I wrote, however deeply it's nested.
@@ -27,4 +35,6 @@
 - A rejection names only the first problem in its row, and never repeats the value. A row is
   `:too_large` as soon as it's known to pass the limit, so a wrong value after that isn't found.
 - Only the quoting rules of containers that the columns use are checked.
+- A container's marks all have to differ, except that the escape may be the quote. So ranges can't be
+  written as `]1,2[`.
 - There may be no columns, and then each row is an empty line. No chunk is ever empty.

@@ -87,9 +87,13 @@ A row is rejected for a value of the wrong type, a wrong number of fields, a rag
 of empty arrays, a number or date outside its type, a NUL in text, a range bound that's `:missing`,
 bounds in the wrong order, or its size.
 
-The database can still refuse a row for what only it knows: its constraints, the syntax of a type
-that you pass as text, and the order of bounds that are text or containers. The line map leads from
-its message to your record.
+The database can still refuse a row, and **then that whole `COPY` fails.** The line map leads from its
+message to your record. The package doesn't check:
+- your constraints, or the syntax of a type that you pass as text
+- the order of bounds that are text, arrays, records or ranges
+- the size that a value takes once it's stored. PostgreSQL allows 1 GiB, and 134,217,727 elements in
+  an array. A line that's well within the default `max_row_bytes` can exceed those, so lower it if
+  your arrays could be that long.
 
 ## Options
 `write` and `Writer.new` take an `Options` as their last argument.
@@ -101,12 +105,14 @@ its message to your record.
 | `rules` | `postgres` | The `Quoting` of arrays, records and ranges: brackets, separator, quote, escape, the word for a missing element, and other characters that need quotes. |
 
 To change a rule, write `Rules { ..postgres, array: Quoting { ..postgres.array, separator: '|' } }`.
-Rules that would be ambiguous fail with a `SetupError` before any row is written.
+Rules that would be ambiguous fail with a `SetupError` before any row is written. Nothing checks that
+they're your database's rules. For example, `also_quoted` holds the white space, so add to it and
+don't replace it, or PostgreSQL will read the element `" NULL"` as missing.
 
 ## What's proved
 These hold for any columns and any quoting rules that are accepted.
 - A row is accepted exactly if its values fit the columns and its line is within `max_row_bytes`. So
-  a mistyped field or a ragged array is always rejected, at any depth, and a good row never is.
+  a mistyped field or a ragged array is always rejected, at any depth, and a row that fits never is.
 - An accepted row reads back as the values that were given: the same arrays, records and bounds,
   with each scalar's text unchanged. A value is read as missing only if it was, so a missing value,
   an empty string and the word NULL stay apart at every depth.
@@ -123,17 +129,19 @@ These hold for any columns and any quoting rules that are accepted.
 
 ### Where the proofs stop
 - "Reads back" is against a description of a reader, in reading.stet, row.stet, quoting.stet and
-  copy_text.stet, and not against PostgreSQL. It stops at a scalar's text, and doesn't parse that.
+  copy_text.stet, and not against PostgreSQL. That reader takes the bytes as they're written, and
+  follows the rules that you give. It stops at a scalar's text, and doesn't parse that.
 - "Fit" is defined in nesting.stet, scalars.stet and ranges.stet. scalars.stet also defines each
   scalar's text, but for a float, a date or a timestamp, that's whatever Stet's library prints.
 - The claim on `write` is for a `values_of` that has no effects. Its loop is proved here for the
   demo's records. The rest of its work, in collector.stet, is proved for any rows.
-- The limit on buffers counts their bytes. It leaves out their spare capacity, your own values, the
-  chunks, the line maps and the rejections.
+- The limit on buffers counts their bytes after each value and row. It leaves out their spare
+  capacity, your own values, the chunks, the line maps and the rejections.
 - The proofs are about calls that return or fail. Indexes and arithmetic that aren't proved safe are
   checked at run time, and so is the stack, whose depth follows that of your column types.
 
 ## What's only tested
+- That the `postgres` rules are the ones that PostgreSQL's manual gives.
 - That a scalar's text parses to the same value, and that chunks are UTF-8 with no NUL. Generated
   rows, with every type of scalar and under generated quoting rules, are compared with an independent
   reader and a separate statement of what fits.
@@ -142,5 +150,7 @@ These hold for any columns and any quoting rules that are accepted.
 - The real memory that it takes to reject a row. test/row_memory.stet allows ten times the limit, for
   wide rows, long values and long arrays.
 
-The tests need no database. As a one-time check, some 8,000 generated rows of 400 random types were
-loaded into PostgreSQL 15, and each matched the same value built in SQL.
+The tests need no database. As a one-time check, some 23,000 generated rows of 900 random types were
+tried on PostgreSQL 15. Each row that loaded matched the same value built in SQL, and each that the
+package rejected was refused there too. The only others were ranges whose bounds were text or
+containers, in the wrong order.
