@@ -62,6 +62,17 @@ test "the caller's own failure is passed on" {
   expect write(columns, [0], _ => fail Unreadable {}) fails Unreadable {}
 }
 
+test "a failure after some rows are written is passed on too, and leaves nothing to end" {
+  var calls = 0
+  expect write(columns, ["a", "b", "c", "d"], sensor => {
+    calls += 1
+    if sensor == "c" { fail Unreadable {} }
+    [:text(sensor), :int(1)]
+  }) fails Unreadable {}
+
+  expect calls == 3
+}
+
 test "a `values_of` with effects is called once for each record, in order" {
   var calls = 0
   load = write(columns, ["a", "\u{0}", "c"], sensor => {
