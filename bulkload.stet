@@ -5,6 +5,7 @@
 
 pub module
 
+import ./chunker { Chunker }
 import ./collector { Collector }
 import ./conversions
 import ./layout
@@ -22,7 +23,7 @@ pub type Type = values.Type
 pub type Value = values.Value
 pub type Bound = values.Bound
 pub trait ToValue = conversions.ToValue
-pub type Options = writer.Options
+pub type Options = chunker.Options
 pub type Rules = layout.Rules
 pub type Quoting = quoting.Quoting
 pub type RangeQuoting = layout.RangeQuoting
@@ -33,9 +34,9 @@ pub const postgres: Rules = layout.postgres
 // What comes back.
 pub type Load = collector.Load
 pub type Writer = writer.Writer
-pub type Chunk = writer.Chunk
+pub type Chunk = chunker.Chunk
 pub type LineMap = line_map.LineMap
-pub type Rejection = writer.Rejection
+pub type Rejection = chunker.Rejection
 pub type Problem = values.Problem
 pub type Mismatch<T> = values.Mismatch<T>
 pub type SetupError = layout.SetupError
@@ -60,7 +61,7 @@ pub fn write<Record: Any, E>(
     collector.is_load_of(result, wanted, options.max_chunk_bytes)
   }
 
-  var load = Collector.new(Writer.new(columns, options))
+  var load = Collector.new(Chunker.new(columns, options))
   spec fresh = load.output
   for done, record in records {
     invariant load.output.has_setup_of(fresh) and load.wanted.size == done

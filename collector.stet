@@ -1,31 +1,30 @@
-// Keeps all the chunks and rejections that come out of a Writer. It's apart from `write`, which is
+// Keeps all the chunks and rejections that come out of a Chunker. It's apart from `write`, which is
 // generic, so that its proofs don't depend on a caller's types and closures.
 
+import ./chunker { Chunk, Chunker, Rejection }
 import ./line_map { LineMap }
 import ./values { Value }
-import ./writer { Chunk, Rejection, Writer }
 
 // `lines` counts through all the chunks, as a database does if they're sent as one load.
 pub data Load { chunks: List<Chunk>, lines: LineMap, rejections: List<Rejection> }
 
 pub type Collector {
-  pub readonly output: Writer,
+  pub readonly output: Chunker,
   chunks: List<Chunk> = [],
+  lines: LineMap = LineMap.new(),
   rejections: List<Rejection> = [],
   // The line for each record so far, or none if it has to be rejected.
   pub readonly wanted: ProofOnly<List<List<u8>?>> = proof_only([]),
 }
-  claim @output.record_count == @wanted.size
-  claim @output.lines.line_count + @rejections.size == @wanted.size
-  claim @output.lines.sources() == accepted(@wanted)
+  claim @lines.line_count + @rejections.size == @wanted.size
+  claim @lines.sources() == accepted(@wanted)
   claim @rejections.map(rejection => rejection.source) == rejected(@wanted)
   claim sources_of(@chunks) + @output.pending.lines.sources() == accepted(@wanted)
   claim holds_its_lines(@output.pending, @wanted)
   claim every chunk in @chunks { holds_its_lines(chunk, @wanted) }
   claim every chunk in @chunks { has_allowed_size(chunk, @output.max_chunk_bytes) }
 
-pub fn Collector.new(take output: Writer) -> Collector {
-  proved require output.record_count == 0, output.lines.line_count == 0
+pub fn Collector.new(take output: Chunker) -> Collector {
   proved require output.pending.bytes.size == 0
   claim identical(result.output, output) and result.wanted.size == 0
 
@@ -43,7 +42,10 @@ pub fn Collector.add(edit self, values: [Value]) {
   }
 
   @wanted = proof_only(@wanted + [line])
-  full = @output.add(values) catch rejection { return @rejections.push(rejection) }
+  source = @lines.line_count + @rejections.size
+  full = @output.add(source, values) catch rejection { return @rejections.push(rejection) }
+  @lines.add_line(source)
+  prove accepted(@wanted) == accepted(old @wanted) + [source]
   if take full is some(chunk) { @chunks.push(chunk) }
 }
 
@@ -52,7 +54,7 @@ pub fn Collector.finish(take self) -> Load {
   claim result.lines.line_count + result.rejections.size == @wanted.size
 
   if take @output.flush() is some(chunk) { @chunks.push(chunk) }
-  Load { chunks: take @chunks, lines: @output.lines, rejections: take @rejections }
+  Load { chunks: take @chunks, lines: take @lines, rejections: take @rejections }
 }
 
 // `wanted` has each record's line, or none if it has to be rejected. A record with a line is in

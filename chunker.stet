@@ -1,0 +1,80 @@
+// Gathers rows into chunks, each with a map of which record its lines came from. Both a Writer and
+// `write` are built on this.
+
+import ./layout { Rules, SetupError }
+import ./line_map { LineMap }
+import ./row { RowWriter }
+import ./values { Field, Problem, Value }
+
+pub data Options {
+  rules: Rules = layout.postgres,
+  // A chunk is only longer than this if it's a single row.
+  max_chunk_bytes: Size = 1 << 20,
+  // A longer row is rejected. PostgreSQL ends the load at a line of 1 GiB.
+  max_row_bytes: Size = 1_000_000_000,
+}
+
+// Whole rows, in UTF-8. Its `lines` count from its own first row.
+pub type Chunk { pub readonly bytes: List<u8> = [], pub readonly lines: LineMap = LineMap.new() }
+  claim @bytes.count(byte => byte == '\n') == @lines.line_count
+  claim @bytes.size == 0 or @bytes[@bytes.size - 1] == '\n'
+
+// `source` is the record's position, from 0. `path` leads to the value that's wrong, as in
+// `stops[2].window.lower`, and is empty if the problem is with the row as a whole.
+pub data Rejection { source: Int, path: Text, problem: Problem }
+
+Rejection is Shown {
+  fn text(self) -> Text {
+    place = if @path.is_empty() { "" } else { ", at {@path}" }
+    "record {@source}{place}: {@problem}"
+  }
+}
+
+pub type Chunker {
+  pub readonly row: RowWriter,
+  pub readonly max_chunk_bytes: Size,
+  pub readonly pending: Chunk = Chunk {},
+}
+  claim @pending.bytes.size <= @max_chunk_bytes or @pending.lines.line_count == 1
+  claim every method { @has_setup_of(old self) }
+
+pub fn Chunker.new(columns: [Field], options: Options) -> Chunker fails SetupError {
+  Chunker {
+    row: RowWriter.new(layout.of_fields(columns, options.rules), options.max_row_bytes),
+    max_chunk_bytes: options.max_chunk_bytes,
+  }
+}
+
+// Adds the row of the record at `source`, and returns the current chunk if it has no room for it.
+pub fn Chunker.add(edit self, source: Size, values: [Value]) -> Chunk? fails Rejection {
+  claim if @line_for(values) is some(line) {
+    succeeds and @row.line == line
+  } else {
+    fails rejection and rejection.source == source
+  }
+
+  @row.write(values) catch flaw {
+    fail Rejection { source, path: flaw.path, problem: flaw.problem }
+  }
+
+  full = if @pending.bytes.size + @row.line.size > @max_chunk_bytes { @flush() } else { none }
+  proof row.has_one_newline(@row.line, @row.columns.size)
+  @pending.bytes.extend(@row.line)
+  @pending.lines.add_line(source)
+  full
+}
+
+pub fn Chunker.flush(edit self) -> Chunk? {
+  if @pending.bytes.is_empty() { return none }
+  replace(edit @pending, Chunk {})
+}
+
+pub spec fn Chunker.line_for(self, values: [Value]) -> [u8]? {
+  row.line_for(@row.columns, @row.max_bytes, values)
+}
+
+pub spec fn Chunker.has_setup_of(self, other: Chunker) -> Bool {
+  identical(@row.columns, other.row.columns)
+    and @row.max_bytes == other.row.max_bytes
+    and @max_chunk_bytes == other.max_chunk_bytes
+}
