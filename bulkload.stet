@@ -34,6 +34,8 @@ pub const postgres: Rules = layout.postgres
 // What comes back.
 pub type Load = collector.Load
 pub type Writer = writer.Writer
+pub type Finished = writer.Finished
+pub type Abandoned = writer.Abandoned
 pub type Chunk = chunker.Chunk
 pub type LineMap = line_map.LineMap
 pub type Rejection = chunker.Rejection

@@ -6,7 +6,7 @@ import ./line_map { LineMap }
 import ./row
 import ./values { Field, Value }
 
-pub type Writer {
+pub unique type Writer {
   chunker: Chunker,
   // How many records have been given, whether or not they were accepted.
   pub readonly record_count: Size = 0,
@@ -14,6 +14,12 @@ pub type Writer {
   pub readonly lines: LineMap = LineMap.new(),
 }
   claim every method { @chunker.has_setup_of(old @chunker) }
+
+// `last_chunk` is none if no rows were waiting. `record_count` includes the rejected records.
+pub data Finished { last_chunk: Chunk?, lines: LineMap, record_count: Size }
+
+// The rows that were thrown away are the last `discarded_rows` of `lines`.
+pub data Abandoned { discarded_rows: Size, lines: LineMap }
 
 pub fn Writer.new(columns: [Field], options: Options = Options {}) -> Writer fails SetupError {
   claim if succeeds {
@@ -88,7 +94,7 @@ pub fn Writer.add(edit self, values: [Value]) -> Chunk? fails Rejection {
   full
 }
 
-// Returns the rows that aren't in a chunk yet, if there are any. Call it after the last record.
+// Returns the rows that aren't in a chunk yet, if there are any. It doesn't end the writer.
 pub fn Writer.flush(edit self) -> Chunk? {
   claim if result is some(chunk) {
     identical(chunk, old @chunker.pending)
@@ -101,6 +107,31 @@ pub fn Writer.flush(edit self) -> Chunk? {
   claim identical(@lines, old @lines) and @record_count == old @record_count
 
   @chunker.flush()
+}
+
+// Ends a load after its last record. The caller still has to send the last chunk.
+pub fn Writer.finish(take self) -> Finished {
+  claim if @chunker.pending.bytes.size > 0 {
+    result.last_chunk is some(chunk) and identical(chunk, @chunker.pending)
+  } else {
+    result.last_chunk is none
+  }
+
+  claim identical(result.lines, @lines) and result.record_count == @record_count
+
+  last_chunk = @flush()
+  Writer { lines, record_count, .. } = take self
+  Finished { last_chunk, lines, record_count }
+}
+
+// Ends a load that has failed, and throws away the rows that aren't in a chunk yet.
+pub fn Writer.abandon(take self) -> Abandoned {
+  claim result.discarded_rows == @chunker.pending.bytes.count(byte => byte == '\n')
+  claim identical(result.lines, @lines)
+
+  discarded_rows = @chunker.pending.lines.line_count
+  Writer { lines, .. } = take self
+  Abandoned { discarded_rows, lines }
 }
 
 spec fn adds_line(before: LineMap, after: LineMap, source: Int) -> Bool {

@@ -41,14 +41,15 @@ test "a rejection says where and why" {
 type Padding = u8 where it < 12
 type Step = good(Padding) | bad | flush
 
-test "every good record is in one chunk, on the line that maps to it" (
+test "every good record is in one chunk or counted as thrown away, and its line maps to it" (
   steps: List<Step>,
   limit: u8,
+  is_abandoned: Bool,
 ) {
   max_chunk_bytes = Int(limit) % 40
   var writer = Writer.new(columns, Options { max_chunk_bytes })
   var chunks = List<Chunk>(), expected = List<(Int, Text)>(), source = 0
-  for step in steps + [Step.flush] {
+  for step in steps {
     chunk = match step {
       :good(padding) => {
         word = "{source}" + "x".repeat(padding)
@@ -66,6 +67,18 @@ test "every good record is in one chunk, on the line that maps to it" (
     if chunk is some(full) { chunks.push(full) }
   }
 
+  for index, (record, _) in expected { expect writer.lines.source_of(index + 1) == record }
+
+  (lines, discarded_rows) = if is_abandoned {
+    abandoned = writer.abandon()
+    (abandoned.lines, abandoned.discarded_rows)
+  } else {
+    finished = writer.finish()
+    expect finished.record_count == source
+    if finished.last_chunk is some(chunk) { chunks.push(chunk) }
+    (finished.lines, 0)
+  }
+
   var line = 0
   for chunk in chunks {
     rows = chunk.bytes.lines()
@@ -75,9 +88,10 @@ test "every good record is in one chunk, on the line that maps to it" (
       (record, text) = expected[line]
       line += 1
       expect written == text.bytes
-      expect chunk.lines.source_of(index + 1) == record and writer.lines.source_of(line) == record
+      expect chunk.lines.source_of(index + 1) == record
     }
   }
 
-  expect line == expected.size and line == writer.lines.line_count
+  expect line + discarded_rows == expected.size and lines.line_count == expected.size
+  for index, (record, _) in expected { expect lines.source_of(index + 1) == record }
 }

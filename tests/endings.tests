@@ -1,0 +1,73 @@
+import bulkload { Chunk, Field, Value, Writer, value }
+
+const columns: List<Field> = [
+  Field { name: "id", type: :int32 },
+  Field { name: "tags", type: :array(:text) },
+]
+
+fn post(id: Int) -> List<Value> { [value(id), :array([value("a"), value("b c")])] }
+
+// Adds the posts with ids from 0, and returns the chunks that they fill.
+fn add_posts(edit writer: Writer, count: Int) -> List<Chunk> {
+  var chunks = List<Chunk>()
+  for id in 0..count {
+    full = writer.add(post(id)) catch rejection { panic("{rejection}") }
+    if full is some(chunk) { chunks.push(chunk) }
+  }
+
+  chunks
+}
+
+fn row_count(chunk: Chunk) -> Int { chunk.bytes.lines().size }
+
+test "finishing hands over the rows that are waiting" {
+  var writer = Writer.new(columns)
+  chunks = add_posts(edit writer, 100_000)
+  finished = writer.finish()
+  expect chunks.map(row_count) == [66_230]
+  expect finished.last_chunk.map(row_count) == 33_770
+  expect finished.record_count == 100_000
+  expect finished.lines.source_of(100_000) == 99_999
+}
+
+test "abandoning says how many rows were waiting" {
+  var writer = Writer.new(columns)
+  chunks = add_posts(edit writer, 70_000)
+  abandoned = writer.abandon()
+  expect chunks.map(row_count) == [66_230]
+  expect abandoned.discarded_rows == 3_770
+  expect abandoned.lines.source_of(66_230) == 66_229
+  expect abandoned.lines.line_count == 70_000
+}
+
+test "a rejected record is counted, but has no line" {
+  var writer = Writer.new(columns)
+  expect writer.add(post(1 << 40)) fails _
+  expect writer.add([value(7), :array([])]) is none
+  finished = writer.finish()
+  expect finished.last_chunk is some(chunk) and chunk.bytes == "7\t\{}\n".bytes
+  expect finished.record_count == 2
+  expect finished.lines.source_of(1) == 1 and finished.lines.source_of(2) is none
+}
+
+test "a flush doesn't end the writer, and its rows aren't handed over again" {
+  var writer = Writer.new(columns)
+  expect add_posts(edit writer, 2).is_empty()
+  expect writer.flush().map(row_count) == 2
+  expect writer.add(post(2)) is none
+  expect writer.flush().map(row_count) == 1
+  finished = writer.finish()
+  expect finished.last_chunk is none
+  expect finished.lines.source_of(3) == 2
+}
+
+test "a new writer finishes with no chunk" {
+  finished = Writer.new(columns).finish()
+  expect finished.last_chunk is none and finished.record_count == 0
+}
+
+test "a rejected row isn't counted as thrown away" {
+  var writer = Writer.new(columns)
+  expect writer.add(post(1 << 40)) fails _
+  expect writer.abandon().discarded_rows == 0
+}
