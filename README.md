@@ -45,27 +45,61 @@ that's another one, it can garble text or end the load early, with no error.
 If you send all the chunks as one `COPY`, look up a line in `load.lines`. If you send each as its
 own, use `chunk.lines`. Lines count from 1, and records from 0, with the rejected ones included.
 
-For more rows than fit in memory, use a `Writer`, which holds one chunk at a time:
+## Streaming
+For more rows than fit in memory, use a `Writer`, which holds one chunk at a time. You have to end it
+on every path, by `finish` or `abandon`, and can't use it afterwards. Otherwise `stet check` refuses
+your program.
 
 ```stet
+import io
+import local/bulkload { Field, Finished, Value, Writer, value }
+
+data Post { id: Int, tags: List<Text?> }
+
+const columns: List<Field> = [
+  Field { name: "id", type: :int32 },
+  Field { name: "tags", type: :array(:text) },
+]
+
+fn post_values(post: Post) -> List<Value> { [value(post.id), value(post.tags)] }
+
 fn print_posts(posts: [Post]) {
-  var writer = bulkload.Writer.new(columns)
+  var writer = Writer.new(columns)
   for post in posts {
     full = writer.add(post_values(post)) catch rejection {
       Log.line("{rejection}")
       continue
     }
 
-    if full is some(chunk) { Stdout.write(chunk.bytes) }
+    if full is some(chunk) {
+      io.write_stdout(chunk.bytes) catch e {
+        abandoned = writer.abandon()
+        Log.line("couldn't send a chunk, and threw away {abandoned.discarded_rows} more row(s)")
+        fail e
+      }
+    }
   }
 
-  // Without this, the last rows are never written.
-  if writer.flush() is some(chunk) { Stdout.write(chunk.bytes) }
+  Finished { last_chunk, lines, record_count } = writer.finish()
+  if last_chunk is some(chunk) { io.write_stdout(chunk.bytes) }
+  Log.line("sent {lines.line_count} of {record_count} posts")
 }
+
+fn main() { print_posts(List.filled_by(100_000, id => Post { id, tags: ["a", "b c"] })) }
 ```
 
-`writer.lines` maps the whole load so far. test/large_load.stet wrote 10 million nested rows (1.4 GB)
-this way in 16 seconds and 2 MB of memory, counting the time to make and check them.
+| Call | When | It returns |
+|-|-|-|
+| `finish` | after the last record | `last_chunk`, or none if no rows were waiting; the whole load's `lines`; and `record_count`, which includes the rejected records |
+| `abandon` | when the load has failed | `discarded_rows`, the number of waiting rows that it threw away; and `lines` as it stood, with those rows as its last lines |
+| `flush` | to get the waiting rows early | their chunk, or none. It doesn't end the `Writer`. |
+
+Once a chunk is returned, sending it is up to you, and `discarded_rows` doesn't count it. A panic ends
+nothing, so its waiting rows are lost. A web page can't hold a `Writer` across an `await`, but it can
+use `write`.
+
+Until it ends, `writer.lines` maps the whole load so far. test/large_load.stet wrote 10 million nested
+rows (1.4 GB) this way in 16 seconds and 2 MB of memory, counting the time to make and check them.
 
 ## Types and values
 | Type | Value | Or convert with |

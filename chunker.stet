@@ -30,6 +30,8 @@ Rejection is Shown {
   }
 }
 
+// Unlike a Writer, it can be dropped. `write` holds one while it calls `values_of`, and a web page
+// can't wait in there if `write` holds a value that has to be ended.
 pub type Chunker {
   pub readonly row: RowWriter,
   pub readonly max_chunk_bytes: Size,

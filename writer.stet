@@ -6,13 +6,14 @@ import ./line_map { LineMap }
 import ./row
 import ./values { Field, Value }
 
+// It holds rows that aren't in a chunk yet, so it has to end by `finish` or `abandon`.
 pub unique type Writer {
   chunker: Chunker,
   // How many records have been given, whether or not they were accepted.
   pub readonly record_count: Size = 0,
   // Its lines count from the first row of the first chunk.
   pub readonly lines: LineMap = LineMap.new(),
-}
+} must finish
   claim every method { @chunker.has_setup_of(old @chunker) }
 
 // `last_chunk` is none if no rows were waiting. `record_count` includes the rejected records.

@@ -5,29 +5,35 @@ const columns: List<Field> = [
 
 fn text_of(chunk: Chunk?) -> Text { (chunk else panic("expected a chunk")).bytes.utf8_lossy() }
 
+fn Writer.add_good(edit self, values: [Value]) -> Chunk? {
+  @add(values) catch rejection { panic("{rejection}") }
+}
+
 test "a rejected row leaves no text, and the next row is written as usual" {
   var writer = Writer.new(columns)
   ragged = Value.array([:array([:int(1)]), :array([])])
-  expect writer.add([:text("a"), :missing]) is none
+  expect writer.add_good([:text("a"), :missing]) is none
   expect writer.add([:text("b"), ragged]) fails Rejection {
     source: 1,
     path: "grid[1]",
     problem: :ragged_array,
   }
 
-  expect writer.add([:text("c"), :array([])]) is none
+  expect writer.add_good([:text("c"), :array([])]) is none
   expect text_of(writer.flush()) == "a\t\\N\nc\t\{}\n"
   expect writer.lines.source_of(2) == 2
   expect writer.flush() is none
+  expect writer.finish().last_chunk is none
 }
 
 test "a chunk is filled exactly to its limit, and a longer row gets its own" {
   var writer = Writer.new(columns[..1], Options { max_chunk_bytes: 4 })
-  expect writer.add([:text("a")]) is none
-  expect writer.add([:text("b")]) is none
-  expect text_of(writer.add([:text("longer")])) == "a\nb\n"
-  expect text_of(writer.add([:text("")])) == "longer\n"
+  expect writer.add_good([:text("a")]) is none
+  expect writer.add_good([:text("b")]) is none
+  expect text_of(writer.add_good([:text("longer")])) == "a\nb\n"
+  expect text_of(writer.add_good([:text("")])) == "longer\n"
   expect text_of(writer.flush()) == "\n"
+  expect writer.finish().last_chunk is none
 }
 
 test "a rejection says where and why" {
@@ -54,7 +60,7 @@ test "every good record is in one chunk or counted as thrown away, and its line 
       :good(padding) => {
         word = "{source}" + "x".repeat(padding)
         expected.push((source, "{word}\t\\N"))
-        writer.add([:text(word), :missing])
+        writer.add_good([:text(word), :missing])
       }
       :bad => {
         expect writer.add([:text("partial"), :array([:array([:int(1), :text("2")])])]) fails _

@@ -43,4 +43,65 @@ fn check_waiting_page(project: Path) {
   expect_success(exec.run("stet check", Start { folder: project }))
 }
 
-fn main() { io.with_temp_folder(check_waiting_page) }
+// The part of `text` that starts at `first`, and stops before the next `stop`.
+fn between(text: Str, first: Str, stop: Str) -> Text {
+  start = text.find_bytes(first) else panic("README.md's example has no {first}")
+  text[start..].cut_text(stop).0
+}
+
+fn run_example(project: Path, example: Str) {
+  io.save("{project}/src/main.stet", example)
+  expect_success(exec.run("stet build src/main.stet --dev -o posts", Start { folder: project }))
+
+  program: Path = "{project}/posts"
+  sent = exec.run("{program}")
+  expect_success(sent)
+  rows = List.filled_by(100_000, id => "{id}\t\{a,\"b c\"}\n").join("")
+  if sent.unchecked_output != rows.bytes { panic("the example printed the wrong rows") }
+
+  // The first chunk can't be sent, and the row that didn't fit in it is waiting.
+  unsent = exec.run("{program}", Start { output: :file("/dev/full", :append) })
+  if unsent.code() != 1 or not unsent.error.contains("threw away 1 more") {
+    panic("the example didn't abandon its load: {unsent.error.utf8_lossy()}")
+  }
+}
+
+// A slip in the example, and the start of what `stet check` has to say about it.
+data Slip { from: Text, to: Text, report: Text }
+
+fn slips(example: Str) -> List<Slip> {
+  ending = between(example, "  Finished \{", "}\n\n")
+  abandoning = between(example, "abandoned = ", "fail e")
+  send_last = "  if last_chunk is some(chunk) \{ io.write_stdout(chunk.bytes) }\n"
+  only_flush = "  if writer.flush() is some(chunk) \{ Stdout.write(chunk.bytes) }\n"
+  unended = "error: not-finished"
+  [
+    Slip { from: ending, to: "", report: unended },
+    Slip { from: ending, to: only_flush, report: unended },
+    Slip { from: "continue", to: "return", report: unended },
+    Slip { from: abandoning, to: "", report: unended },
+    Slip { from: ending, to: ending + "  _ = writer.flush()\n", report: "error: use-after-move" },
+    Slip { from: "fail e", to: "Log.line(\"\{e}\")", report: "error: use-after-move" },
+    Slip { from: send_last, to: "", report: "warning: unread: `last_chunk`" },
+  ]
+}
+
+fn check_streaming(project: Path) {
+  expect_success(exec.run("stet new . tool empty", Start { folder: project }))
+  add_package(project)
+  example = between(io.read_text("README.md"), "import io", "```")
+  run_example(project, example)
+
+  for slip in slips(example) {
+    io.save("{project}/src/main.stet", example.replace(slip.from, slip.to))
+    checked = exec.run("stet check", Start { folder: project })
+    if not checked.error.contains(slip.report) {
+      panic("replacing {slip.from} with {slip.to} gave: {checked.error.utf8_lossy()}")
+    }
+  }
+}
+
+fn main() {
+  io.with_temp_folder(check_streaming)
+  io.with_temp_folder(check_waiting_page)
+}

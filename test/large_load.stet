@@ -1,6 +1,6 @@
 // Streams millions of nested rows through a Writer, checks what comes out, and prints the time.
 // It takes the number of records as an optional argument.
-import bulkload { Chunk, Field, Value, Writer, value }
+import bulkload { Chunk, Field, LineMap, Value, Writer, value }
 
 const stop_fields: List<Field> = [
   Field { name: "address", type: :text },
@@ -30,13 +30,13 @@ fn row(id: Int) -> List<Value> {
 type Totals { lines: Int = 0, bytes: Int = 0 }
 
 // A line starts with its record's id, so both line maps can be checked against the text.
-fn Totals.check(edit self, chunk: Chunk, writer: Writer) {
+fn Totals.check(edit self, chunk: Chunk, whole_load: LineMap) {
   if chunk.bytes.size > 1 << 20 { panic("a chunk is too long") }
   @bytes += chunk.bytes.size
   for index, line in chunk.bytes.lines() {
     @lines += 1
     id = line.cut('\t').0.to_int()
-    if id != chunk.lines.source_of(index + 1) or id != writer.lines.source_of(@lines) {
+    if id != chunk.lines.source_of(index + 1) or id != whole_load.source_of(@lines) {
       panic("line {@lines} maps to the wrong record")
     }
   }
@@ -52,10 +52,11 @@ fn main() {
       continue
     }
 
-    if full is some(chunk) { totals.check(chunk, writer) }
+    if full is some(chunk) { totals.check(chunk, writer.lines) }
   }
 
-  if writer.flush() is some(chunk) { totals.check(chunk, writer) }
+  finished = writer.finish()
+  if finished.last_chunk is some(chunk) { totals.check(chunk, finished.lines) }
   if totals.lines != count - count.ceil_div(1000) { panic("wrote {totals.lines} lines") }
   Console.print("{totals.lines} rows, {totals.bytes} bytes, in {Clock.monotonic() - start}")
 }

@@ -44,10 +44,12 @@ fn main() {
   ]
 
   // The peak never falls, so all that isn't being measured is allocated first.
-  var writers = cases.map(case => {
+  var writers = List<Writer>()
+  for case in cases {
     columns = case.types.map(declared => Field { name: "column", type: declared })
-    Writer.new(columns, Options { rules: case.rules, max_row_bytes: limit })
-  })
+    options = Options { rules: case.rules, max_row_bytes: limit }
+    writers.push(Writer.new(columns, options) catch e { panic("{case.name}: {e}") })
+  }
 
   var is_over = false
   for index, case in cases {
@@ -62,6 +64,8 @@ fn main() {
 
     panic("{case.name} was accepted")
   }
+
+  for writer in take writers { _ = writer.abandon() }
 
   if is_over {
     panic("a row took more than {allowed_growth} bytes to reject")

@@ -7,12 +7,15 @@ const columns: List<Field> = [
 
 fn post(id: Int) -> List<Value> { [value(id), :array([value("a"), value("b c")])] }
 
+fn add_good(edit writer: Writer, values: [Value]) -> Chunk? {
+  writer.add(values) catch rejection { panic("{rejection}") }
+}
+
 // Adds the posts with ids from 0, and returns the chunks that they fill.
 fn add_posts(edit writer: Writer, count: Int) -> List<Chunk> {
   var chunks = List<Chunk>()
   for id in 0..count {
-    full = writer.add(post(id)) catch rejection { panic("{rejection}") }
-    if full is some(chunk) { chunks.push(chunk) }
+    if add_good(edit writer, post(id)) is some(chunk) { chunks.push(chunk) }
   }
 
   chunks
@@ -43,7 +46,7 @@ test "abandoning says how many rows were waiting" {
 test "a rejected record is counted, but has no line" {
   var writer = Writer.new(columns)
   expect writer.add(post(1 << 40)) fails _
-  expect writer.add([value(7), :array([])]) is none
+  expect add_good(edit writer, [value(7), :array([])]) is none
   finished = writer.finish()
   expect finished.last_chunk is some(chunk) and chunk.bytes == "7\t\{}\n".bytes
   expect finished.record_count == 2
@@ -54,7 +57,7 @@ test "a flush doesn't end the writer, and its rows aren't handed over again" {
   var writer = Writer.new(columns)
   expect add_posts(edit writer, 2).is_empty()
   expect writer.flush().map(row_count) == 2
-  expect writer.add(post(2)) is none
+  expect add_good(edit writer, post(2)) is none
   expect writer.flush().map(row_count) == 1
   finished = writer.finish()
   expect finished.last_chunk is none

@@ -58,4 +58,6 @@ test "a rejection's path leads to a value that has its problem" (seed: u32) {
       continue
     }
   }
+
+  _ = writer.abandon()
 }

@@ -72,7 +72,8 @@ test "rows read back under any rules that are accepted" (seed: u32) {
   columns = any_columns(edit rng)
   for _ in 0..1000 {
     rules = samples.any_rules(edit rng)
-    _ = Writer.new(columns, Options { rules }) catch _ { continue }
+    writer = Writer.new(columns, Options { rules }) catch _ { continue }
+    _ = writer.abandon()
     expect_round_trip(edit rng, columns, rules)
     accepted += 1
     if accepted == 4 { break }
@@ -83,8 +84,12 @@ test "rows read back under any rules that are accepted" (seed: u32) {
 
 fn line_of(columns: [Field], row: [Value], max_row_bytes: Size) -> List<u8> {
   var writer = Writer.new(columns, Options { max_row_bytes }) catch e { panic("{e}") }
-  _ = writer.add(row)
-  (writer.flush() else panic("the row was lost")).bytes
+  _ = writer.add(row) catch rejection {
+    _ = writer.abandon()
+    fail rejection
+  }
+
+  (writer.finish().last_chunk else panic("the row was lost")).bytes
 }
 
 test "a row is accepted at exactly the size limit, and rejected at any that's lower" (seed: u32) {
