@@ -94,8 +94,9 @@ fn main() { print_posts(List.filled_by(100_000, id => Post { id, tags: ["a", "b 
 | `abandon` | when the load has failed | `discarded_rows`, the number of waiting rows that it threw away; and `lines` as it stood, with those rows as its last lines |
 | `flush` | to get the waiting rows early | their chunk, or none. It doesn't end the `Writer`. |
 
-Once a chunk is returned, sending it is up to you, and `discarded_rows` doesn't count it. A panic ends
-nothing, so its waiting rows are lost. A web page can't hold a `Writer` across an `await`, but it can
+Once a chunk is returned, sending it is up to you, and `discarded_rows` doesn't count it. Take
+`Finished` apart as above, and `stet check` warns you if `last_chunk` goes unused. A panic skips both
+endings, so the waiting rows are lost. A web page can't hold a `Writer` across an `await`, but it can
 use `write`.
 
 Until it ends, `writer.lines` maps the whole load so far. test/large_load.stet wrote 10 million nested
@@ -155,6 +156,9 @@ These hold for any columns and any quoting rules that are accepted.
 - When a `Writer` rejects a row, its output and line maps stay as they were, and the rejection has
   that record's position. When it accepts one, it adds that whole line after the earlier ones, and
   both maps lead from the line to its record. It starts a new chunk only if the line doesn't fit.
+- Once a `Writer` is finished, `add`, `flush` and `finish` have returned each accepted row in exactly
+  one chunk, in order. If it's abandoned, that holds for all but the last `discarded_rows`, which were
+  never returned. Both endings return the line map unchanged, and `finish` counts every record.
 - `write`'s chunks hold the lines of the accepted records, once each and in order, and nothing else.
   Both maps lead from each line to its record, and each other record has exactly one rejection. No
   chunk is empty, or over `max_chunk_bytes` unless it's a single row.
@@ -181,6 +185,8 @@ These hold for any columns and any quoting rules that are accepted.
   reader and a separate statement of what fits.
 - A rejection's path and problem, which rules and types are refused at setup, that `write` fills its
   chunks as a `Writer` does, and the conversions by `value` and `decimal`.
+- That `stet check` refuses a caller who doesn't end a `Writer`, or uses it afterwards. That's the
+  language's rule for its type, and test/callers.stet tries it on the streaming example above.
 - The real memory that it takes to reject a row. test/row_memory.stet allows ten times the limit, for
   wide rows, long values and long arrays.
 

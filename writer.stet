@@ -13,7 +13,10 @@ pub unique type Writer {
   pub readonly record_count: Size = 0,
   // Its lines count from the first row of the first chunk.
   pub readonly lines: LineMap = LineMap.new(),
+  // The record of each row in the chunks that have been returned so far.
+  handed_over: ProofOnly<List<Int>> = proof_only([]),
 } must finish
+  claim @handed_over + @chunker.pending.lines.sources() == @lines.sources()
   claim every method { @chunker.has_setup_of(old @chunker) }
 
 // `last_chunk` is none if no rows were waiting. `record_count` includes the rejected records.
@@ -88,10 +91,13 @@ pub fn Writer.add(edit self, values: [Value]) -> Chunk? fails Rejection {
     }
   }
 
+  claim @handed_over == old @handed_over + if succeeds { sources_in(result) } else { [] }
+
   source = @record_count
   @record_count += 1
   full = @chunker.add(source, values)
   @lines.add_line(source)
+  @handed_over = proof_only(@handed_over + sources_in(full))
   full
 }
 
@@ -106,8 +112,11 @@ pub fn Writer.flush(edit self) -> Chunk? {
   claim if result is some(chunk) { chunk.lines.line_count >= 1 }
   claim @chunker.pending.bytes.size == 0
   claim identical(@lines, old @lines) and @record_count == old @record_count
+  claim @handed_over == old @handed_over + sources_in(result)
 
-  @chunker.flush()
+  waiting = @chunker.flush()
+  @handed_over = proof_only(@handed_over + sources_in(waiting))
+  waiting
 }
 
 // Ends a load after its last record. The caller still has to send the last chunk.
@@ -120,6 +129,9 @@ pub fn Writer.finish(take self) -> Finished {
 
   claim identical(result.lines, @lines) and result.record_count == @record_count
 
+  // Over the whole load, each accepted row is handed over once, and in order.
+  claim @handed_over + sources_in(result.last_chunk) == result.lines.sources()
+
   last_chunk = @flush()
   Writer { lines, record_count, .. } = take self
   Finished { last_chunk, lines, record_count }
@@ -130,9 +142,17 @@ pub fn Writer.abandon(take self) -> Abandoned {
   claim result.discarded_rows == @chunker.pending.bytes.count(byte => byte == '\n')
   claim identical(result.lines, @lines)
 
+  // Each accepted row was handed over once and in order, except for that many at the end.
+  claim @handed_over.size + result.discarded_rows == result.lines.line_count
+  claim @handed_over == result.lines.sources()[..@handed_over.size]
+
   discarded_rows = @chunker.pending.lines.line_count
   Writer { lines, .. } = take self
   Abandoned { discarded_rows, lines }
+}
+
+spec fn sources_in(chunk: Chunk?) -> [Int] {
+  if chunk is some(found) { found.lines.sources() } else { [] }
 }
 
 spec fn adds_line(before: LineMap, after: LineMap, source: Int) -> Bool {
