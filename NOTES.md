@@ -1,9 +1,9 @@
 # Notes
 
 ## Open questions about the spec
-- Does a web page need to stream? Stet doesn't let a page wait while it holds a value that has to be
-  ended, since the page's code can be stopped there. So a page can no longer send a `Writer`'s chunk
-  and then add more rows. It can use `write`, even with a `values_of` that waits.
+- Should JSON have a limit on its size? `jsonb` can't store a string, an array or an object of 256 MiB,
+  which is within the default `max_row_bytes`, but `json` can. The ticket gives no such limit, so
+  there's none, and README.md tells a caller to lower `max_row_bytes`.
 
 ## Rules that must always hold
 1. What the database reads is what I wrote, however deeply it's nested.
@@ -17,6 +17,10 @@
 7. Writing or rejecting a row takes at most a few times `max_row_bytes` in memory.
 8. A program is refused when it's checked unless it finishes or abandons each `Writer`, on every
    path, and doesn't use it afterwards. A caller of `write` has nothing to end.
+9. The database never refuses, cuts or rounds an accepted value over a demand that I declared, however
+   deep the value lies. The demands are required, limited text, limited numeric, enum, uuid and JSON.
+10. A demand only decides whether a row is accepted. An accepted row is written byte for byte as it
+    would be with the plain types.
 
 ## Other rules
 - The caller can change the quoting rules of each container, but not those of the row around them.
@@ -33,3 +37,10 @@
 - A container's marks all have to differ, except that the escape may be the quote. So ranges can't be
   written as `]1,2[`.
 - There may be no columns, and then each row is an empty line. No chunk is ever empty.
+- A value has to fit its plain type before its demand is looked at. So an `:int` in a uuid column is
+  a mistyped field ("expected text"), and a NUL in an enum's value is `:nul_in_text`.
+- A number that's too large and would also be rounded is reported as too large. That goes by the
+  digits as given, so 999.995 for `numeric(5,2)` is reported as rounded.
+- A missing bound is `:missing_bound`, and a missing inner row is `:ragged_array`, required or not.
+- A JSON number's length includes its signs, point and exponent. Its exponent is the one that's
+  written, so `1e0001000` is accepted and `0e1001` isn't. A byte order mark isn't white space.
