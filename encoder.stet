@@ -52,6 +52,10 @@ pub fn check_field_count(fields: [FieldLayout], found: [Value]) fails Flaw {
   }
 }
 
+pub fn check_required(is_required: Bool, value: Value) fails Flaw {
+  if is_required and value is :missing { fail Flaw { problem: :missing_required } }
+}
+
 pub fn check_size(size: Int, max_bytes: Int) fails Flaw {
   if size > max_bytes { fail Flaw { problem: :too_large(max_bytes) } }
 }
@@ -118,7 +122,7 @@ fn Encoder.add_array(edit self, array: ArrayLayout, dimensions: Int, items: [Val
     fails Flaw {
   proved require 1 <= dimensions <= array.dimensions
   spec sizes = nesting.first_sizes(dimensions, first)
-  spec fits = nesting.is_rectangular(array.element, sizes, items)
+  spec fits = nesting.is_rectangular(array, sizes, items)
   spec whole =
     old @text + [array.quoter.rules.open] + nesting.items_from(array, dimensions, items, 0)
   claim if succeeds { fits and @text == whole } else { not fits or whole.size > @max_bytes }
@@ -137,6 +141,7 @@ fn Encoder.add_array(edit self, array: ArrayLayout, dimensions: Int, items: [Val
     if index > 0 { @text.push(rules.separator) }
     {
       if dimensions == 1 {
+        check_required(array.requires_elements, item)
         @add_element(array.quoter, array.element, item)
       } else {
         @add_array(array, dimensions - 1, inner_items(item), inner_items(first[0]))
@@ -176,7 +181,10 @@ fn Encoder.add_record(edit self, record: RecordLayout, value: Value) fails Flaw 
     invariant @text + nesting.fields_from(record, found, index) == whole
 
     if index > 0 { @text.push(rules.separator) }
-    @add_element(record.quoter, field.layout, found[index]) catch flaw {
+    {
+      check_required(field.is_required, found[index])
+      @add_element(record.quoter, field.layout, found[index])
+    } catch flaw {
       fail flaw.inside(".{field.name}")
     }
   }

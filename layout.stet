@@ -46,13 +46,15 @@ SetupError is Shown {
   }
 }
 
+// Whether a value may be missing is up to the field or the array that holds it.
 pub type Layout = scalar(Type) | array(ArrayLayout) | record(RecordLayout) | range(RangeLayout)
-pub data FieldLayout { name: Text, layout: Layout }
+pub data FieldLayout { name: Text, layout: Layout, is_required: Bool }
 pub data RecordLayout { fields: List<FieldLayout>, quoter: Quoter }
 
 pub type ArrayLayout {
   pub readonly dimensions: Int,
   pub readonly element: Layout,
+  pub readonly requires_elements: Bool,
   pub readonly quoter: Quoter,
 }
   claim 1 <= @dimensions <= max_dimensions and @element is not :array(_)
@@ -71,36 +73,51 @@ pub type RangeLayout {
 pub fn of_fields(fields: [Field], rules: Rules) -> List<FieldLayout> fails SetupError {
   claim if succeeds { describes_fields(result, fields, rules) }
 
-  fields.map(field => FieldLayout { name: field.name, layout: of_type(field.type, rules) })
+  fields.map(field => FieldLayout {
+    name: field.name,
+    layout: of_type(field.type, rules),
+    is_required: field.type is :required(_),
+  })
 }
 
 pub fn of_type(declared: Type, rules: Rules) -> Layout fails SetupError {
   claim if succeeds { describes(result, declared, rules) }
 
   match declared {
-    :array(element) => :array(of_array(element, 1, rules))
+    :array(element) => :array(of_array(element, false, 1, rules))
     :record(fields) => {
       quoter = Quoter.new(rules.record) else fail :ambiguous_record_rules
       :record(RecordLayout { fields: of_fields(fields, rules), quoter })
     }
     :range(bound) => :range(of_range(bound, rules))
+    :required(inner) => of_type(inner, rules)
     else => :scalar(declared)
   }
 }
 
-fn of_array(element: Type, dimensions: Int, rules: Rules) -> ArrayLayout fails SetupError {
+// `is_required` says whether `element` was inside a `:required`.
+fn of_array(element: Type, is_required: Bool, dimensions: Int, rules: Rules) -> ArrayLayout
+    fails SetupError {
   require dimensions >= 1
-  claim if succeeds { describes_items(result, dimensions, element, rules) }
+  claim if succeeds {
+    describes_items(result, dimensions, element, is_required, rules)
+  }
 
   if dimensions > max_dimensions { fail :too_many_dimensions }
-  if element is :array(inner) { return of_array(inner, dimensions + 1, rules) }
+  if element is :required(inner) { return of_array(inner, true, dimensions, rules) }
+  if element is :array(inner) { return of_array(inner, false, dimensions + 1, rules) }
 
   // With no word for it, an array of one missing element would look like an empty array.
   if rules.array.missing.is_empty() { fail :ambiguous_array_rules }
 
   separator = if element is :text_separated_by(own) { own } else { rules.array.separator }
   quoter = Quoter.new(Quoting { ..rules.array, separator }) else fail :ambiguous_array_rules
-  ArrayLayout { dimensions, element: of_type(element, rules), quoter }
+  ArrayLayout {
+    dimensions,
+    element: of_type(element, rules),
+    requires_elements: is_required,
+    quoter,
+  }
 }
 
 fn of_range(bound: Type, rules: Rules) -> RangeLayout fails SetupError {
@@ -126,29 +143,42 @@ fn of_range(bound: Type, rules: Rules) -> RangeLayout fails SetupError {
 // Whether a layout has just the caller's type and the caller's rules, at every level.
 pub spec fn describes(layout: Layout, declared: Type, rules: Rules) -> Bool {
   match declared {
-    :array(item) => layout is :array(array) and describes_items(array, 1, item, rules)
+    :array(item) => layout is :array(array) and describes_items(array, 1, item, false, rules)
     :record(fields) => layout is :record(record)
       and record.quoter.rules == rules.record
       and describes_fields(record.fields, fields, rules)
     :range(bound) => layout is :range(range)
       and range.rules == rules.range
       and describes(range.bound, bound, rules)
+    :required(inner) => describes(layout, inner, rules)
     else => layout is :scalar(expected) and expected == declared
   }
 }
 
 pub spec fn describes_fields(layouts: [FieldLayout], fields: [Field], rules: Rules) -> Bool {
   layouts.size == fields.size and every i, field in fields {
-    layouts[i].name == field.name and describes(layouts[i].layout, field.type, rules)
+    layouts[i].name == field.name
+      and layouts[i].is_required == (field.type is :required(_))
+      and describes(layouts[i].layout, field.type, rules)
   }
 }
 
-// `item` is the type that's `depth` levels inside the array.
-spec fn describes_items(array: ArrayLayout, depth: Int, item: Type, rules: Rules) -> Bool {
-  if item is :array(inner) { return describes_items(array, depth + 1, inner, rules) }
+// `item` is the type that's `depth` levels inside the array, and maybe inside a `:required`.
+spec fn describes_items(
+  array: ArrayLayout,
+  depth: Int,
+  item: Type,
+  is_required: Bool,
+  rules: Rules,
+) -> Bool {
+  if item is :required(inner) { return describes_items(array, depth, inner, true, rules) }
+  if item is :array(inner) {
+    return describes_items(array, depth + 1, inner, false, rules)
+  }
 
   separator = if item is :text_separated_by(own) { own } else { rules.array.separator }
   array.dimensions == depth
+    and array.requires_elements == is_required
     and array.quoter.rules == Quoting { ..rules.array, separator }
     and describes(array.element, item, rules)
 }

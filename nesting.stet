@@ -11,8 +11,8 @@ import ./values { Bound, Value }
 pub spec fn fits(layout: Layout, value: Value) -> Bool {
   match layout {
     :scalar(expected) => scalars.fits(expected, value)
-    :array(array) => value is :array(items)
-      and is_rectangular(array.element, first_sizes(array.dimensions, items), items)
+    :array(array) =>
+      value is :array(items) and is_rectangular(array, first_sizes(array.dimensions, items), items)
     :record(record) => value is :record(found) and fields_fit(record.fields, found)
     :range(range) => value is :empty_range
       or (value is :range(lower, upper)
@@ -28,17 +28,22 @@ pub spec fn fits(layout: Layout, value: Value) -> Bool {
 
 pub spec fn fields_fit(fields: [FieldLayout], found: [Value]) -> Bool {
   found.size == fields.size
-    and every i, value in found { value is :missing or fits(fields[i].layout, value) }
+    and every i, value in found { fits_place(fields[i].layout, fields[i].is_required, value) }
+}
+
+// Whether a value can be a column, a field or an element.
+pub spec fn fits_place(layout: Layout, is_required: Bool, value: Value) -> Bool {
+  if value is :missing { not is_required } else { fits(layout, value) }
 }
 
 // Whether every list at each depth has that depth's size, no inner list is empty, and the elements
 // all fit.
-pub spec fn is_rectangular(element: Layout, sizes: [Int], items: [Value]) -> Bool {
+pub spec fn is_rectangular(array: ArrayLayout, sizes: [Int], items: [Value]) -> Bool {
   sizes.size > 0 and items.size == sizes[0] and every item in items {
     if sizes.size == 1 {
-      item is :missing or fits(element, item)
+      fits_place(array.element, array.requires_elements, item)
     } else {
-      item is :array(inner) and inner.size > 0 and is_rectangular(element, sizes[1..], inner)
+      item is :array(inner) and inner.size > 0 and is_rectangular(array, sizes[1..], inner)
     }
   }
 }

@@ -178,7 +178,7 @@ spec fn ends_element(quoter: Quoter, rest: [u8]) -> Bool {
 }
 
 proof fn items_read_back(array: ArrayLayout, sizes: [Int], items: [Value], done: Int, rest: [u8]) {
-  require nesting.is_rectangular(array.element, sizes, items), 0 <= done <= items.size
+  require nesting.is_rectangular(array, sizes, items), 0 <= done <= items.size
   claim read_items(
     array,
     sizes.size,
@@ -199,7 +199,7 @@ proof fn item_reads_back(array: ArrayLayout, sizes: [Int], item: Value, rest: [u
   require if sizes.size == 1 {
     item is :missing or nesting.fits(array.element, item)
   } else {
-    item is :array(inner) and nesting.is_rectangular(array.element, sizes[1..], inner)
+    item is :array(inner) and nesting.is_rectangular(array, sizes[1..], inner)
   }
 
   claim read_item(array, sizes.size, nesting.item_text(array, sizes.size, item) + rest)

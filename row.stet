@@ -38,6 +38,7 @@ pub fn RowWriter.write(edit self, values: [Value]) fails Flaw {
     invariant @line + line_from(@columns, values, index) == line_from(@columns, values, 0)
 
     value = values[index]
+    encoder.check_required(column.is_required, value) catch flaw { fail flaw.inside(column.name) }
     if value is :missing {
       add_field(edit @line, index, none)
     } else {

@@ -20,6 +20,8 @@ pub type Type =
   | array(Type)
   | record(List<Field>)
   | range(Type)
+  // Rejects a missing value. It changes nothing on a range's bound or an array's inner row.
+  | required(Type)
 
 // A column, or a field of a record. The name is only used in messages.
 pub data Field { name: Text, type: Type }
@@ -56,6 +58,7 @@ pub type Problem =
   | out_of_range
   | nul_in_text
   | too_large(Int)
+  | missing_required
 
 pub data Mismatch<T> { expected: T, found: T }
 
@@ -73,6 +76,7 @@ Problem is Shown {
       :out_of_range => "the value is outside its type's range"
       :nul_in_text => "text can't contain a NUL character"
       :too_large(limit) => "the row is longer than max_row_bytes, which is {limit}"
+      :missing_required => "a required value is missing"
     }
   }
 }
@@ -96,6 +100,7 @@ pub table type_name(expected: Type) -> Str {
   :array(_)             => "array"
   :record(_)            => "record"
   :range(_)             => "range"
+  :required(inner)      => type_name(inner)
 }
 
 table kind_name(value: Value) -> Str {

@@ -1,9 +1,10 @@
 // A plain statement of which values belong to a type. It shares nothing with the code or claims.
-import bulkload { Type }
+import bulkload { Field, Type }
 import time
 import ./reader { Leaf, Span, Tree }
 
 pub fn fits(declared: Type, tree: Tree) -> Bool {
+  if declared is :required(inner) { return tree != :missing and fits(inner, tree) }
   match tree {
     :missing => true
     :leaf(leaf) => leaf_fits(declared, leaf)
@@ -12,14 +13,34 @@ pub fn fits(declared: Type, tree: Tree) -> Bool {
     :record(found) => declared is :record(fields)
       and found.size == fields.size
       and List.filled_by(found.size, i => i).all(i => fits(fields[i].type, found[i]))
-    :range(span) => declared is :range(bound) and span_fits(bound, span)
+    :range(span) => declared is :range(bound) and span_fits(without_required(bound), span)
     :empty => declared is :range(_)
   }
 }
 
+pub fn without_required(declared: Type) -> Type {
+  if declared is :required(inner) { without_required(inner) } else { declared }
+}
+
+// The type with none of its demands, at any depth.
+pub fn plain(declared: Type) -> Type {
+  match declared {
+    :required(inner) => plain(inner)
+    :array(element) => :array(plain(element))
+    :record(fields) => :record(fields.map(plain_field))
+    :range(bound) => :range(plain(bound))
+    else => declared
+  }
+}
+
+pub fn plain_field(field: Field) -> Field { Field { name: field.name, type: plain(field.type) } }
+
 // The size of each dimension, if there's one such size and it isn't 0.
 fn shape(declared: Type, tree: Tree) -> List<Int>? {
-  :array(element) = declared else return if fits(declared, tree) { List<Int>() } else { none }
+  :array(element) = without_required(declared) else {
+    return if fits(declared, tree) { List<Int>() } else { none }
+  }
+
   :array(items) = tree else return none
   inner = try shape(element, try items.first())
   if items.all(item => shape(element, item) == inner) { [items.size].list() + inner } else { none }

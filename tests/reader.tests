@@ -19,6 +19,7 @@ pub type Leaf =
   | date(time.Date)
   | timestamp(Moment)
 
+// The types have to be plain, since a demand doesn't change how a value is read.
 pub fn read_rows(types: [Type], text: Str, rules: Rules) -> List<List<Tree>> {
   expect not text.has('\r') and not text.has(0)
   lines = text.split('\n').list()
@@ -90,7 +91,7 @@ fn read_leaf(declared: Type, text: Str) -> Leaf? {
     :bytes => :bytes(try codec.from_hex(try text.strip_prefix(`\x`)))
     :date => :date(try time.Date.parse(text))
     :timestamp => :timestamp(try time.parse(text))
-    :array(_) | :record(_) | :range(_) => none
+    else => none
   }
 }
 

@@ -1,6 +1,6 @@
 import bulkload { Field, Problem, Type, Writer }
 import random
-import ./model { fits }
+import ./model { fits, without_required }
 import ./reader { Tree }
 import ./samples
 
@@ -9,7 +9,7 @@ data Place { declared: Type, tree: Tree, parent: Tree = :missing }
 
 // A step is an index, the name of a field, "lower" or "upper".
 fn Place.inside(self, step: Str) -> Place? {
-  (declared, tree) = match (@declared, @tree) {
+  (declared, tree) = match (without_required(@declared), @tree) {
     (:array(element), :array(items)) => (element, items[try step.to_int()])
     (:record(fields), :record(found)) => {
       index = try fields.find_where(field => field.name == step)
@@ -25,20 +25,24 @@ fn Place.inside(self, step: Str) -> Place? {
 
 fn Place.has(self, problem: Problem) -> Bool {
   is_wrong = not fits(@declared, @tree)
+  bare = without_required(@declared)
   match problem {
     :wrong_type(kinds) => is_wrong and kinds.expected != kinds.found
     :wrong_field_count(counts) => is_wrong
-      and @declared is :record(fields)
+      and bare is :record(fields)
       and @tree is :record(found)
       and (fields.size, found.size) == (counts.expected, counts.found)
-    :ragged_array =>
-      @declared is :array(_) and @parent is :array(_) and @tree is :missing | :array(_)
+    :ragged_array => bare is :array(_) and @parent is :array(_) and @tree is :missing | :array(_)
     :empty_inner_array => @tree is :array(items) and items.all(item => item == :array([]))
     :missing_bound => @parent is :range(_) and @tree is :missing
     :reversed_range => is_wrong and @tree is :range(_)
     :out_of_range => is_wrong and @tree is :leaf(:int(_) | :date(_) | :timestamp(_)) | :range(_)
     :nul_in_text => @tree is :leaf(:text(text)) and text.has(0)
     :too_large(_) => false
+    :missing_required => is_wrong
+      and @tree is :missing
+      and @parent is not :range(_)
+      and not (bare is :array(_) and @parent is :array(_))
   }
 }
 

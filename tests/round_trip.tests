@@ -1,6 +1,6 @@
 import bulkload { Field, Options, Quoting, RangeQuoting, Rules, Type, Value, Writer, postgres }
 import random { Rng }
-import ./model { fits }
+import ./model { fits, plain, plain_field }
 import ./reader
 import ./samples
 
@@ -49,11 +49,16 @@ fn expect_round_trip(edit rng: Rng, columns: [Field], rules: Rules) {
 
   expect load.rejections.map(rejection => rejection.source) == bad
   read_back = load.chunks.flat_map(chunk => {
-    reader.read_rows(types, chunk.bytes.utf8() else panic("not UTF-8"), rules)
+    reader.read_rows(types.map(plain), chunk.bytes.utf8() else panic("not UTF-8"), rules)
   })
 
   expect read_back == good.map(source => rows[source])
   for index, source in good { expect load.lines.source_of(index + 1) == source }
+
+  // A demand only decides whether a row is accepted.
+  plain_load =
+    bulkload.write(columns.map(plain_field), good, i => rows[i].map(samples.value_of), options)
+  expect plain_load.chunks.map(chunk => chunk.bytes) == load.chunks.map(chunk => chunk.bytes)
 }
 
 test "exactly the rows that fit are written, and they read back the same" (

@@ -2,6 +2,7 @@
 import bulkload { Bound, Field, Quoting, RangeQuoting, Rules, Type, Value }
 import random { Rng }
 import time
+import ./model { without_required }
 import ./reader { Leaf, Span, Tree }
 
 const pieces: List<Text> = [
@@ -99,6 +100,7 @@ fn any_scalar(edit rng: Rng) -> Type {
 }
 
 pub fn any_type(edit rng: Rng, depth: Int) -> Type {
+  if rng.below(6) == 0 { return :required(any_type(edit rng, depth)) }
   if depth == 0 { return any_scalar(edit rng) }
   match rng.below(6) {
     0 => any_scalar(edit rng)
@@ -114,8 +116,9 @@ pub fn any_type(edit rng: Rng, depth: Int) -> Type {
 // About one part in 40 is made without regard to its type.
 pub fn any_tree(edit rng: Rng, declared: Type) -> Tree {
   if rng.below(40) == 0 { return any_tree(edit rng, any_type(edit rng, 2)) }
-  if rng.below(7) == 0 { return :missing }
-  match declared {
+  if rng.below(if declared is :required(_) { 20 } else { 7 }) == 0 { return :missing }
+  bare = without_required(declared)
+  match bare {
     :array(element) => any_array(edit rng, element, List.filled_by(6, _ => rng.below(4)))
     :record(fields) => :record(fields.map(field => any_tree(edit rng, field.type)))
     :range(_) if rng.below(6) == 0 => :empty
@@ -126,7 +129,7 @@ pub fn any_tree(edit rng: Rng, declared: Type) -> Tree {
       has_upper = rng.below(if upper == :missing { 20 } else { 2 }) == 0
       :range(Span { has_lower, lower, upper, has_upper })
     }
-    else => :leaf(any_leaf(edit rng, declared))
+    else => :leaf(any_leaf(edit rng, bare))
   }
 }
 
@@ -172,7 +175,7 @@ fn any_int(edit rng: Rng) -> Int {
 fn any_array(edit rng: Rng, element: Type, sizes: [Int]) -> Tree {
   size = if rng.below(12) == 0 { rng.below(3) } else { sizes[0] }
   :array(List.filled_by(size, _ => {
-    if element is :array(inner) and rng.below(40) > 0 {
+    if without_required(element) is :array(inner) and rng.below(40) > 0 {
       any_array(edit rng, inner, sizes[1..])
     } else {
       any_tree(edit rng, element)
