@@ -5,6 +5,7 @@
 // Each method claims that it adds the text that nesting.stet describes, and that it only fails if
 // the value doesn't fit or that text would pass the limit.
 
+import ./demands
 import ./layout { ArrayLayout, FieldLayout, Layout, RangeLayout, RecordLayout }
 import ./nesting
 import ./quoting { Quoter }
@@ -66,8 +67,8 @@ pub fn least_size(layout: Layout, value: Value) -> Size {
   claim result <= nesting.text_of(layout, value).size
 
   match value {
-    :text(text) if layout is :scalar(:text | :text_separated_by(_)) => text.size
-    :bytes(bytes) if layout is :scalar(:bytes) => 2 * bytes.size
+    :text(text) if layout is :scalar(:text | :text_separated_by(_), _) => text.size
+    :bytes(bytes) if layout is :scalar(:bytes, _) => 2 * bytes.size
     :empty_range if layout is :range(range) => range.rules.empty.size
     else => 0
   }
@@ -83,7 +84,10 @@ fn Encoder.add(edit self, layout: Layout, value: Value) fails Flaw {
   claim if succeeds { @text.size <= @max_bytes + slack }
 
   match layout {
-    :scalar(expected) => scalars.add(edit @text, expected, value) catch problem {
+    :scalar(expected, demand) => {
+      scalars.add(edit @text, expected, value)
+      if demand is some(wanted) { demands.check(wanted, value) }
+    } catch problem {
       fail Flaw { problem }
     }
     :array(array) => {
@@ -209,7 +213,7 @@ fn Encoder.add_range(edit self, range: RangeLayout, value: Value) fails Flaw {
   @add_bound(range, upper) catch flaw { fail flaw.inside(".upper") }
   @text.push(if upper is :inclusive(_) { rules.bounds.close } else { rules.close_exclusive })
 
-  if range.bound is :scalar(bound_type)
+  if range.bound is :scalar(bound_type, _)
       and ranges.problem(bound_type, lower, upper) is some(problem) {
     fail Flaw { problem }
   }

@@ -1,5 +1,6 @@
 // Checks the caller's types and quoting rules once, and joins them into what the encoder follows.
 
+import ./demands { Demand }
 import ./quoting { Quoter, Quoting }
 import ./values { Field, Type }
 
@@ -34,6 +35,7 @@ pub type SetupError =
   | ambiguous_record_rules
   | ambiguous_range_rules
   | too_many_dimensions
+  | invalid_text_limit
 
 SetupError is Shown {
   fn text(self) -> Text {
@@ -42,12 +44,19 @@ SetupError is Shown {
       :ambiguous_array_rules => "the quoting rules for arrays are ambiguous"
       :ambiguous_record_rules => "the quoting rules for records are ambiguous"
       :ambiguous_range_rules => "the quoting rules for ranges are ambiguous"
+      :invalid_text_limit => "a limit on text has to be at least 1 character"
     }
   }
 }
 
 // Whether a value may be missing is up to the field or the array that holds it.
-pub type Layout = scalar(Type) | array(ArrayLayout) | record(RecordLayout) | range(RangeLayout)
+pub type Layout =
+  // The plain type that it's written as, and what else was declared of it.
+  | scalar(Type, Demand?)
+  | array(ArrayLayout)
+  | record(RecordLayout)
+  | range(RangeLayout)
+
 pub data FieldLayout { name: Text, layout: Layout, is_required: Bool }
 pub data RecordLayout { fields: List<FieldLayout>, quoter: Quoter }
 
@@ -91,7 +100,11 @@ pub fn of_type(declared: Type, rules: Rules) -> Layout fails SetupError {
     }
     :range(bound) => :range(of_range(bound, rules))
     :required(inner) => of_type(inner, rules)
-    else => :scalar(declared)
+    :limited_text(limit) => {
+      if limit < 1 { fail :invalid_text_limit }
+      :scalar(:text, Demand.max_chars(limit))
+    }
+    else => :scalar(declared, none)
   }
 }
 
@@ -151,7 +164,8 @@ pub spec fn describes(layout: Layout, declared: Type, rules: Rules) -> Bool {
       and range.rules == rules.range
       and describes(range.bound, bound, rules)
     :required(inner) => describes(layout, inner, rules)
-    else => layout is :scalar(expected) and expected == declared
+    :limited_text(limit) => layout is :scalar(:text, some(:max_chars(n))) and n == limit and n >= 1
+    else => layout is :scalar(expected, none) and expected == declared
   }
 }
 

@@ -1,6 +1,7 @@
 // Says which nested values fit a layout, and what their text is. None of this runs. The encoder is
 // proved to follow it, and reading.stet proves that the text reads back.
 
+import ./demands
 import ./layout { ArrayLayout, FieldLayout, Layout, RangeLayout, RecordLayout }
 import ./quoting { Quoter }
 import ./ranges
@@ -10,7 +11,8 @@ import ./values { Bound, Value }
 // This is false for `:missing`, since it's up to the container whether that's allowed.
 pub spec fn fits(layout: Layout, value: Value) -> Bool {
   match layout {
-    :scalar(expected) => scalars.fits(expected, value)
+    :scalar(expected, demand) => scalars.fits(expected, value)
+      and if demand is some(wanted) { demands.meets(wanted, value) } else { true }
     :array(array) =>
       value is :array(items) and is_rectangular(array, first_sizes(array.dimensions, items), items)
     :record(record) => value is :record(found) and fields_fit(record.fields, found)
@@ -18,7 +20,7 @@ pub spec fn fits(layout: Layout, value: Value) -> Bool {
       or (value is :range(lower, upper)
         and bound_fits(range.bound, lower)
         and bound_fits(range.bound, upper)
-        and if range.bound is :scalar(bound_type) {
+        and if range.bound is :scalar(bound_type, _) {
           ranges.can_be_stored(bound_type, lower, upper)
         } else {
           true
@@ -67,7 +69,7 @@ pub spec fn bound_fits(layout: Layout, bound: Bound) -> Bool {
 // The text of a value that fits.
 pub spec fn text_of(layout: Layout, value: Value) -> [u8] {
   match layout {
-    :scalar(_) => scalars.written(value)
+    :scalar(_, _) => scalars.written(value)
     :array(array) => {
       :array(items) = value else return []
       [array.quoter.rules.open] + items_from(array, array.dimensions, items, 0)

@@ -5,8 +5,8 @@ import ./scalars
 import ./values { Bound, Problem, Type, Value }
 
 pub fn problem(bound_type: Type, lower: Bound, upper: Bound) -> Problem? {
-  proved require nesting.bound_fits(:scalar(bound_type), lower)
-  proved require nesting.bound_fits(:scalar(bound_type), upper)
+  proved require nesting.bound_fits(:scalar(bound_type, none), lower)
+  proved require nesting.bound_fits(:scalar(bound_type, none), upper)
   claim (result is none) == can_be_stored(bound_type, lower, upper)
 
   if lower is :inclusive(low) | :exclusive(low)

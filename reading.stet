@@ -48,7 +48,7 @@ pub spec fn read_value(layout: Layout, text: [u8]) -> Tree? {
   decreases (text.size, 1)
 
   match layout {
-    :scalar(_) => Tree.scalar(text)
+    :scalar(_, _) => Tree.scalar(text)
     :array(array) => {
       inside = try after_mark(array.quoter.rules.open, text)
       items = try read_items(array, array.dimensions, inside, 0)

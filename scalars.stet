@@ -91,7 +91,8 @@ pub spec fn fits(expected: Type, value: Value) -> Bool {
     :date => value is :date(date) and 1 <= date.year <= 9999
     :timestamp => value is :timestamp(moment)
       and -62_135_596_800_000_000 <= moment.micros() < 253_402_300_800_000_000
-    :array(_) | :record(_) | :range(_) | :required(_) => false
+    // A layout's scalar is never a container, and has its demand apart from its type.
+    else => false
   }
 }
 

@@ -22,6 +22,8 @@ pub type Type =
   | range(Type)
   // Rejects a missing value. It changes nothing on a range's bound or an array's inner row.
   | required(Type)
+  // Text of at most that many code points, as in varchar(n). The limit has to be at least 1.
+  | limited_text(Int)
 
 // A column, or a field of a record. The name is only used in messages.
 pub data Field { name: Text, type: Type }
@@ -59,6 +61,7 @@ pub type Problem =
   | nul_in_text
   | too_large(Int)
   | missing_required
+  | text_too_long(Int)
 
 pub data Mismatch<T> { expected: T, found: T }
 
@@ -77,6 +80,8 @@ Problem is Shown {
       :nul_in_text => "text can't contain a NUL character"
       :too_large(limit) => "the row is longer than max_row_bytes, which is {limit}"
       :missing_required => "a required value is missing"
+      :text_too_long(limit) =>
+        "the text is longer than {limit.with_noun("character", "characters")}"
     }
   }
 }
@@ -101,6 +106,7 @@ pub table type_name(expected: Type) -> Str {
   :record(_)            => "record"
   :range(_)             => "range"
   :required(inner)      => type_name(inner)
+  :limited_text(_)      => "text"
 }
 
 table kind_name(value: Value) -> Str {

@@ -26,6 +26,7 @@ pub fn without_required(declared: Type) -> Type {
 pub fn plain(declared: Type) -> Type {
   match declared {
     :required(inner) => plain(inner)
+    :limited_text(_) => :text
     :array(element) => :array(plain(element))
     :record(fields) => :record(fields.map(plain_field))
     :range(bound) => :range(plain(bound))
@@ -48,7 +49,7 @@ fn shape(declared: Type, tree: Tree) -> List<Int>? {
 
 fn leaf_fits(declared: Type, leaf: Leaf) -> Bool {
   match leaf {
-    :text(text) => declared is :text | :text_separated_by(_) and not text.contains("\u{0}")
+    :text(text) => text_fits(declared, text) and not text.contains("\u{0}")
     :boolean(_) => declared is :boolean
     :int(number) => declared is :int64
       or (declared is :int32 and i32.of(number) is not none)
@@ -59,6 +60,14 @@ fn leaf_fits(declared: Type, leaf: Leaf) -> Bool {
     :date(date) => declared is :date and date.year >= 1
     :timestamp(moment) => declared is :timestamp
       and at("0001-01-01T00:00:00Z") <= moment <= at("9999-12-31T23:59:59.999999Z")
+  }
+}
+
+fn text_fits(declared: Type, text: Str) -> Bool {
+  match declared {
+    :text | :text_separated_by(_) => true
+    :limited_text(limit) => text.char_list().size <= limit
+    else => false
   }
 }
 

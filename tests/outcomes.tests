@@ -1,5 +1,5 @@
 // Writes one row, and says how that went.
-import bulkload { Field, Type, Value }
+import bulkload { Field, SetupError, Type, Value, Writer }
 
 // The row's line with → for a tab, or else the path and the message of its rejection.
 pub fn row_outcome(columns: [Field], row: [Value]) -> Text {
@@ -15,6 +15,22 @@ pub fn row_outcome(columns: [Field], row: [Value]) -> Text {
 // The same, for a row of one column named c.
 pub fn outcome(declared: Type, value: Value) -> Text {
   row_outcome([Field { name: "c", type: declared }], [value])
+}
+
+// Checks that a declaration is refused before any row is written, wherever it stands.
+pub fn expect_refused(declared: Type, error: SetupError) {
+  places: List<Type> = [declared, :array(record_of(declared)), :range(:required(declared))]
+  for place in places {
+    columns = [Field { name: "c", type: place }]
+    expect bulkload.write(columns, [0], _ => panic("a row was asked for")) fails e and e == error
+    writer = Writer.new(columns) catch e {
+      expect e == error
+      continue
+    }
+
+    _ = writer.abandon()
+    panic("a Writer accepted {place}")
+  }
 }
 
 pub fn record_of(declared: Type) -> Type { :record([Field { name: "f", type: declared }]) }

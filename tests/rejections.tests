@@ -43,6 +43,7 @@ fn Place.has(self, problem: Problem) -> Bool {
       and @tree is :missing
       and @parent is not :range(_)
       and not (bare is :array(_) and @parent is :array(_))
+    :text_too_long(limit) => is_wrong and bare == :limited_text(limit)
   }
 }
 

@@ -90,14 +90,17 @@ fn any_quoting(edit rng: Rng) -> Quoting {
 
 fn any_mark(edit rng: Rng) -> Ascii { marks[rng.below(marks.size)] }
 
-// Half of them are text, which is the hardest to quote.
+// Most of them are text, which is the hardest to quote.
 fn any_scalar(edit rng: Rng) -> Type {
+  if rng.below(3) == 0 { return any_limited_scalar(edit rng) }
   match rng.below(6) {
     0 | 1 => :text
     2 => :text_separated_by(if rng.below(2) == 0 { ';' } else { ' ' })
     else => pick(edit rng, other_scalars)
   }
 }
+
+fn any_limited_scalar(edit rng: Rng) -> Type { :limited_text(1 + rng.below(8)) }
 
 pub fn any_type(edit rng: Rng, depth: Int) -> Type {
   if rng.below(6) == 0 { return :required(any_type(edit rng, depth)) }
