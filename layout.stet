@@ -1,6 +1,6 @@
 // Checks the caller's types and quoting rules once, and joins them into what the encoder follows.
 
-import ./demands { Demand }
+import ./demands { Demand, Digits }
 import ./quoting { Quoter, Quoting }
 import ./values { Field, Type }
 
@@ -27,8 +27,9 @@ pub const postgres = Rules {
   },
 }
 
-// PostgreSQL's limit.
+// PostgreSQL's limits.
 const max_dimensions = 6
+const max_precision = 1000
 
 pub type SetupError =
   | ambiguous_array_rules
@@ -36,6 +37,8 @@ pub type SetupError =
   | ambiguous_range_rules
   | too_many_dimensions
   | invalid_text_limit
+  | invalid_precision
+  | invalid_scale
 
 SetupError is Shown {
   fn text(self) -> Text {
@@ -45,6 +48,8 @@ SetupError is Shown {
       :ambiguous_record_rules => "the quoting rules for records are ambiguous"
       :ambiguous_range_rules => "the quoting rules for ranges are ambiguous"
       :invalid_text_limit => "a limit on text has to be at least 1 character"
+      :invalid_precision => "a numeric has to have from 1 to {max_precision} digits"
+      :invalid_scale => "a numeric can have from none to all of its digits after the point"
     }
   }
 }
@@ -103,6 +108,11 @@ pub fn of_type(declared: Type, rules: Rules) -> Layout fails SetupError {
     :limited_text(limit) => {
       if limit < 1 { fail :invalid_text_limit }
       :scalar(:text, Demand.max_chars(limit))
+    }
+    :limited_numeric(precision, scale) => {
+      if not (1 <= precision <= max_precision) { fail :invalid_precision }
+      if not (0 <= scale <= precision) { fail :invalid_scale }
+      :scalar(:numeric, Demand.max_digits(Digits { before: precision - scale, after: scale }))
     }
     else => :scalar(declared, none)
   }
@@ -165,6 +175,10 @@ pub spec fn describes(layout: Layout, declared: Type, rules: Rules) -> Bool {
       and describes(range.bound, bound, rules)
     :required(inner) => describes(layout, inner, rules)
     :limited_text(limit) => layout is :scalar(:text, some(:max_chars(n))) and n == limit and n >= 1
+    :limited_numeric(p, s) => layout is :scalar(:numeric, some(:max_digits(limits)))
+      and limits.before == p - s
+      and limits.after == s
+      and 1 <= p <= 1000
     else => layout is :scalar(expected, none) and expected == declared
   }
 }

@@ -24,6 +24,8 @@ pub type Type =
   | required(Type)
   // Text of at most that many code points, as in varchar(n). The limit has to be at least 1.
   | limited_text(Int)
+  // As in numeric(p, s): p digits, from 1 to 1,000, of which s are after the point, from 0 to p.
+  | limited_numeric(Int, Int)
 
 // A column, or a field of a record. The name is only used in messages.
 pub data Field { name: Text, type: Type }
@@ -62,6 +64,8 @@ pub type Problem =
   | too_large(Int)
   | missing_required
   | text_too_long(Int)
+  | number_too_large(Int)  // The digits that are allowed before the point.
+  | would_be_rounded(Int)  // The digits that are allowed after it.
 
 pub data Mismatch<T> { expected: T, found: T }
 
@@ -82,31 +86,36 @@ Problem is Shown {
       :missing_required => "a required value is missing"
       :text_too_long(limit) =>
         "the text is longer than {limit.with_noun("character", "characters")}"
+      :number_too_large(limit) => "the number needs more than {digits(limit)} before the point"
+      :would_be_rounded(limit) => "the number would be rounded to {digits(limit)} after the point"
     }
   }
 }
+
+fn digits(count: Int) -> Text { count.with_noun("digit", "digits") }
 
 pub fn wrong_type(expected: Str, found: Value) -> Problem {
   :wrong_type(Mismatch { expected, found: kind_name(found) })
 }
 
 pub table type_name(expected: Type) -> Str {
-  :text                 => "text"
-  :boolean              => "boolean"
-  :int16                => "int16"
-  :int32                => "int32"
-  :int64                => "int64"
-  :float64              => "float64"
-  :numeric              => "numeric"
-  :bytes                => "bytes"
-  :date                 => "date"
-  :timestamp            => "timestamp"
-  :text_separated_by(_) => "text"
-  :array(_)             => "array"
-  :record(_)            => "record"
-  :range(_)             => "range"
-  :required(inner)      => type_name(inner)
-  :limited_text(_)      => "text"
+  :text                  => "text"
+  :boolean               => "boolean"
+  :int16                 => "int16"
+  :int32                 => "int32"
+  :int64                 => "int64"
+  :float64               => "float64"
+  :numeric               => "numeric"
+  :bytes                 => "bytes"
+  :date                  => "date"
+  :timestamp             => "timestamp"
+  :text_separated_by(_)  => "text"
+  :array(_)              => "array"
+  :record(_)             => "record"
+  :range(_)              => "range"
+  :required(inner)       => type_name(inner)
+  :limited_text(_)       => "text"
+  :limited_numeric(_, _) => "numeric"
 }
 
 table kind_name(value: Value) -> Str {

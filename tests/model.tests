@@ -27,6 +27,7 @@ pub fn plain(declared: Type) -> Type {
   match declared {
     :required(inner) => plain(inner)
     :limited_text(_) => :text
+    :limited_numeric(_, _) => :numeric
     :array(element) => :array(plain(element))
     :record(fields) => :record(fields.map(plain_field))
     :range(bound) => :range(plain(bound))
@@ -55,7 +56,11 @@ fn leaf_fits(declared: Type, leaf: Leaf) -> Bool {
       or (declared is :int32 and i32.of(number) is not none)
       or (declared is :int16 and i16.of(number) is not none)
     :float(_) | :nan => declared is :float64
-    :decimal(_, _) => declared is :numeric
+    :decimal(units, places) => {
+      :limited_numeric(p, s) = declared else return declared is :numeric
+      (before, after) = digits_needed(units, places)
+      before <= p - s and after <= s
+    }
     :bytes(_) => declared is :bytes
     :date(date) => declared is :date and date.year >= 1
     :timestamp(moment) => declared is :timestamp
@@ -69,6 +74,14 @@ fn text_fits(declared: Type, text: Str) -> Bool {
     :limited_text(limit) => text.char_list().size <= limit
     else => false
   }
+}
+
+// Counts the digits before the point and after it, leaving out the zeros at both ends.
+pub fn digits_needed(units: Int, places: Int) -> (Int, Int) {
+  digits = "{units}".trim_prefix("-").pad_start(places, '0')
+  whole = digits[..digits.size - places].bytes
+  fraction = digits[digits.size - places..].bytes.reversed()
+  (whole.size - whole.skip(0, "0"), fraction.size - fraction.skip(0, "0"))
 }
 
 fn at(timestamp: Str) -> Moment { time.parse(timestamp) else panic("not a timestamp") }

@@ -1,6 +1,6 @@
 import bulkload { Field, Problem, Type, Writer }
 import random
-import ./model { fits, without_required }
+import ./model { digits_needed, fits, without_required }
 import ./reader { Tree }
 import ./samples
 
@@ -44,6 +44,14 @@ fn Place.has(self, problem: Problem) -> Bool {
       and @parent is not :range(_)
       and not (bare is :array(_) and @parent is :array(_))
     :text_too_long(limit) => is_wrong and bare == :limited_text(limit)
+    :number_too_large(limit) => bare is :limited_numeric(p, s)
+      and @tree is :leaf(:decimal(units, places))
+      and digits_needed(units, places).0 > limit
+      and limit == p - s
+    :would_be_rounded(limit) => bare is :limited_numeric(_, s)
+      and @tree is :leaf(:decimal(units, places))
+      and digits_needed(units, places).1 > limit
+      and limit == s
   }
 }
 

@@ -100,7 +100,15 @@ fn any_scalar(edit rng: Rng) -> Type {
   }
 }
 
-fn any_limited_scalar(edit rng: Rng) -> Type { :limited_text(1 + rng.below(8)) }
+fn any_limited_scalar(edit rng: Rng) -> Type {
+  match rng.below(2) {
+    0 => :limited_text(1 + rng.below(8))
+    else => {
+      precision = pick(edit rng, [1, 2, 5, 18, 19, 20, 38, 1000])
+      :limited_numeric(precision, rng.below(precision + 1))
+    }
+  }
+}
 
 pub fn any_type(edit rng: Rng, depth: Int) -> Type {
   if rng.below(6) == 0 { return :required(any_type(edit rng, depth)) }
@@ -149,6 +157,10 @@ fn any_leaf(edit rng: Rng, declared: Type) -> Leaf {
       if number.is_nan() { :nan } else { :float(number.bits()) }
     }
     :numeric => :decimal(any_int(edit rng), rng.below(19))
+    :limited_numeric(_, scale) => {
+      units = if rng.below(8) == 0 { any_int(edit rng) } else { rng.between(-11, 11) * 10 }
+      :decimal(units, min(scale + rng.below(3), 18))
+    }
     :bytes => :bytes(rng.bytes(rng.below(4)))
     :date => {
       year = min(around(edit rng, 1, 9999), 9999)
