@@ -3,7 +3,7 @@
 
 import ./values { Places, Problem, Value }
 
-pub type Demand = max_chars(Int) | max_digits(Digits)
+pub type Demand = max_chars(Int) | max_digits(Digits) | one_of(Set<Text>)
 
 // How many digits a number may have before the point, and after it.
 pub data Digits { before: Size, after: Size }
@@ -19,6 +19,19 @@ pub fn check(demand: Demand, value: Value) fails Problem {
     :max_digits(limits) => if value is :decimal(units, places) {
       check_digits(limits, units, places)
     }
+    :one_of(labels) => if value is :text(text) and not labels.has(text) { fail :unknown_label }
+  }
+}
+
+// Compares two values that meet the demand. This is false if it gives them no order of its own.
+pub fn is_above(demand: Demand, a: Value, b: Value) -> Bool {
+  proved require meets(demand, a) and meets(demand, b)
+  claim result == not are_in_order(demand, a, b)
+
+  (:text(x), :text(y)) = (a, b) else return false
+  match demand {
+    :one_of(labels) => labels.position(x) is some(i) and labels.position(y) is some(j) and i > j
+    :max_chars(_) | :max_digits(_) => false
   }
 }
 
@@ -40,6 +53,21 @@ pub spec fn meets(demand: Demand, value: Value) -> Bool {
   match (demand, value) {
     (:max_chars(limit), :text(text)) => utf8_chars(text.bytes).size <= limit
     (:max_digits(limits), :decimal(units, places)) => is_stored_exactly(limits, units, places)
+    (:one_of(labels), :text(text)) => any label in labels.keys() { label == text }
+    else => true
+  }
+}
+
+pub spec fn are_in_order(demand: Demand, low: Value, high: Value) -> Bool {
+  match (demand, low, high) {
+    (:one_of(labels), :text(x), :text(y)) => {
+      listed = labels.keys()
+      every i, label in listed {
+        if label == x {
+          every j in 0..i { listed[j] != y }
+        }
+      }
+    }
     else => true
   }
 }

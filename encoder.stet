@@ -213,8 +213,8 @@ fn Encoder.add_range(edit self, range: RangeLayout, value: Value) fails Flaw {
   @add_bound(range, upper) catch flaw { fail flaw.inside(".upper") }
   @text.push(if upper is :inclusive(_) { rules.bounds.close } else { rules.close_exclusive })
 
-  if range.bound is :scalar(bound_type, _)
-      and ranges.problem(bound_type, lower, upper) is some(problem) {
+  if range.bound is :scalar(bound_type, demand)
+      and ranges.problem(bound_type, lower, upper, demand) is some(problem) {
     fail Flaw { problem }
   }
 }

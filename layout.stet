@@ -39,6 +39,9 @@ pub type SetupError =
   | invalid_text_limit
   | invalid_precision
   | invalid_scale
+  | no_labels
+  | repeated_label
+  | nul_in_label
 
 SetupError is Shown {
   fn text(self) -> Text {
@@ -50,6 +53,9 @@ SetupError is Shown {
       :invalid_text_limit => "a limit on text has to be at least 1 character"
       :invalid_precision => "a numeric has to have from 1 to {max_precision} digits"
       :invalid_scale => "a numeric can have from none to all of its digits after the point"
+      :no_labels => "an enum has to have a label"
+      :repeated_label => "an enum can't have the same label twice"
+      :nul_in_label => "an enum's label can't contain a NUL character"
     }
   }
 }
@@ -114,8 +120,20 @@ pub fn of_type(declared: Type, rules: Rules) -> Layout fails SetupError {
       if not (0 <= scale <= precision) { fail :invalid_scale }
       :scalar(:numeric, Demand.max_digits(Digits { before: precision - scale, after: scale }))
     }
+    :enum(labels) => :scalar(:text, Demand.one_of(label_set(labels)))
     else => :scalar(declared, none)
   }
+}
+
+// A Set keeps the labels' order, and finds one quickly however many there are.
+fn label_set(labels: [Text]) -> Set<Text> fails SetupError {
+  claim if succeeds { result.keys() == labels }
+
+  if labels.is_empty() { fail :no_labels }
+  if labels.any(label => label.has(0)) { fail :nul_in_label }
+  set = Set.of(labels)
+  if set.size != labels.size { fail :repeated_label }
+  set
 }
 
 // `is_required` says whether `element` was inside a `:required`.
@@ -179,6 +197,7 @@ pub spec fn describes(layout: Layout, declared: Type, rules: Rules) -> Bool {
       and limits.before == p - s
       and limits.after == s
       and 1 <= p <= 1000
+    :enum(labels) => layout is :scalar(:text, some(:one_of(set))) and set.keys() == labels
     else => layout is :scalar(expected, none) and expected == declared
   }
 }

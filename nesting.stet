@@ -20,8 +20,8 @@ pub spec fn fits(layout: Layout, value: Value) -> Bool {
       or (value is :range(lower, upper)
         and bound_fits(range.bound, lower)
         and bound_fits(range.bound, upper)
-        and if range.bound is :scalar(bound_type, _) {
-          ranges.can_be_stored(bound_type, lower, upper)
+        and if range.bound is :scalar(bound_type, demand) {
+          ranges.can_be_stored(bound_type, lower, upper, demand)
         } else {
           true
         })

@@ -1,17 +1,19 @@
 // Finds the ranges that are well formed, but that the database would still refuse.
 
+import ./demands { Demand }
 import ./nesting
 import ./scalars
 import ./values { Bound, Problem, Type, Value }
 
-pub fn problem(bound_type: Type, lower: Bound, upper: Bound) -> Problem? {
-  proved require nesting.bound_fits(:scalar(bound_type, none), lower)
-  proved require nesting.bound_fits(:scalar(bound_type, none), upper)
-  claim (result is none) == can_be_stored(bound_type, lower, upper)
+pub fn problem(bound_type: Type, lower: Bound, upper: Bound, demand: Demand? = none) -> Problem? {
+  proved require nesting.bound_fits(:scalar(bound_type, demand), lower)
+  proved require nesting.bound_fits(:scalar(bound_type, demand), upper)
+  claim (result is none) == can_be_stored(bound_type, lower, upper, demand)
 
   if lower is :inclusive(low) | :exclusive(low)
       and upper is :inclusive(high) | :exclusive(high)
-      and is_above(low, high) {
+      and (is_above(low, high)
+        or (demand is some(wanted) and demands.is_above(wanted, low, high))) {
     return :reversed_range
   }
 
@@ -43,11 +45,10 @@ fn is_above(a: Value, b: Value) -> Bool {
   }
 }
 
-pub spec fn can_be_stored(bound_type: Type, lower: Bound, upper: Bound) -> Bool {
-  if lower is :inclusive(low) | :exclusive(low)
-      and upper is :inclusive(high) | :exclusive(high)
-      and not are_in_order(low, high) {
-    return false
+pub spec fn can_be_stored(bound_type: Type, lower: Bound, upper: Bound, demand: Demand?) -> Bool {
+  if lower is :inclusive(low) | :exclusive(low) and upper is :inclusive(high) | :exclusive(high) {
+    if not are_in_order(low, high) { return false }
+    if demand is some(wanted) and not demands.are_in_order(wanted, low, high) { return false }
   }
 
   if bound_type is not :int32 | :int64 { return true }

@@ -26,6 +26,8 @@ pub type Type =
   | limited_text(Int)
   // As in numeric(p, s): p digits, from 1 to 1,000, of which s are after the point, from 0 to p.
   | limited_numeric(Int, Int)
+  // Text that equals one of these labels. Their order is that of a range's bounds.
+  | enum(List<Text>)
 
 // A column, or a field of a record. The name is only used in messages.
 pub data Field { name: Text, type: Type }
@@ -66,6 +68,7 @@ pub type Problem =
   | text_too_long(Int)
   | number_too_large(Int)  // The digits that are allowed before the point.
   | would_be_rounded(Int)  // The digits that are allowed after it.
+  | unknown_label
 
 pub data Mismatch<T> { expected: T, found: T }
 
@@ -88,6 +91,7 @@ Problem is Shown {
         "the text is longer than {limit.with_noun("character", "characters")}"
       :number_too_large(limit) => "the number needs more than {digits(limit)} before the point"
       :would_be_rounded(limit) => "the number would be rounded to {digits(limit)} after the point"
+      :unknown_label => "the text isn't one of the enum's labels"
     }
   }
 }
@@ -116,6 +120,7 @@ pub table type_name(expected: Type) -> Str {
   :required(inner)       => type_name(inner)
   :limited_text(_)       => "text"
   :limited_numeric(_, _) => "numeric"
+  :enum(_)               => "text"
 }
 
 table kind_name(value: Value) -> Str {

@@ -26,7 +26,7 @@ pub fn without_required(declared: Type) -> Type {
 pub fn plain(declared: Type) -> Type {
   match declared {
     :required(inner) => plain(inner)
-    :limited_text(_) => :text
+    :limited_text(_) | :enum(_) => :text
     :limited_numeric(_, _) => :numeric
     :array(element) => :array(plain(element))
     :record(fields) => :record(fields.map(plain_field))
@@ -72,6 +72,7 @@ fn text_fits(declared: Type, text: Str) -> Bool {
   match declared {
     :text | :text_separated_by(_) => true
     :limited_text(limit) => text.char_list().size <= limit
+    :enum(labels) => labels.any(label => label == text)
     else => false
   }
 }
@@ -93,7 +94,7 @@ fn span_fits(bound: Type, span: Span) -> Bool {
   if span.lower == span.upper and not (span.has_lower and span.has_upper) { return true }  // Empty.
   if not span.has_lower and is_last(bound, span.lower) { return false }
   if span.has_upper and is_last(bound, span.upper) { return false }
-  not (span.lower is :leaf(low) and span.upper is :leaf(high) and is_below(high, low))
+  not (span.lower is :leaf(low) and span.upper is :leaf(high) and is_below(bound, high, low))
 }
 
 // Whether the database would overflow in adding 1 to this bound.
@@ -102,8 +103,10 @@ fn is_last(bound: Type, tree: Tree) -> Bool {
     or (bound is :int64 and tree == :leaf(:int(Int.max_value())))
 }
 
-fn is_below(a: Leaf, b: Leaf) -> Bool {
+fn is_below(bound: Type, a: Leaf, b: Leaf) -> Bool {
   match (a, b) {
+    (:text(x), :text(y)) if bound is :enum(labels) =>
+      x != y and labels.first_where(label => label == x or label == y) == x
     (:boolean(false), :boolean(true)) | (:float(_), :nan) => true
     (:int(x), :int(y)) => x < y
     (:float(x), :float(y)) => F64.from_bits(x) < F64.from_bits(y)

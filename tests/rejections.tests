@@ -52,6 +52,7 @@ fn Place.has(self, problem: Problem) -> Bool {
       and @tree is :leaf(:decimal(units, places))
       and digits_needed(units, places).1 > limit
       and limit == s
+    :unknown_label => is_wrong and bare is :enum(_)
   }
 }
 

@@ -101,8 +101,13 @@ fn any_scalar(edit rng: Rng) -> Type {
 }
 
 fn any_limited_scalar(edit rng: Rng) -> Type {
-  match rng.below(2) {
+  match rng.below(3) {
     0 => :limited_text(1 + rng.below(8))
+    1 => {
+      var labels = pieces + [""]
+      rng.shuffle(edit labels)
+      :enum(copy labels[..1 + rng.below(4)])
+    }
     else => {
       precision = pick(edit rng, [1, 2, 5, 18, 19, 20, 38, 1000])
       :limited_numeric(precision, rng.below(precision + 1))
@@ -161,6 +166,7 @@ fn any_leaf(edit rng: Rng, declared: Type) -> Leaf {
       units = if rng.below(8) == 0 { any_int(edit rng) } else { rng.between(-11, 11) * 10 }
       :decimal(units, min(scale + rng.below(3), 18))
     }
+    :enum(labels) if rng.below(8) > 0 => :text(pick(edit rng, labels))
     :bytes => :bytes(rng.bytes(rng.below(4)))
     :date => {
       year = min(around(edit rng, 1, 9999), 9999)
