@@ -1,9 +1,10 @@
 // Checks what a declared type asks of a scalar, beyond what its plain type does. Nothing here
 // writes, so a demand can only decide whether a value is accepted.
 
+import ./uuids
 import ./values { Places, Problem, Value }
 
-pub type Demand = max_chars(Int) | max_digits(Digits) | one_of(Set<Text>)
+pub type Demand = max_chars(Int) | max_digits(Digits) | one_of(Set<Text>) | uuid
 
 // How many digits a number may have before the point, and after it.
 pub data Digits { before: Size, after: Size }
@@ -20,6 +21,7 @@ pub fn check(demand: Demand, value: Value) fails Problem {
       check_digits(limits, units, places)
     }
     :one_of(labels) => if value is :text(text) and not labels.has(text) { fail :unknown_label }
+    :uuid => if value is :text(text) and not uuids.is_valid(text) { fail :invalid_uuid }
   }
 }
 
@@ -31,6 +33,7 @@ pub fn is_above(demand: Demand, a: Value, b: Value) -> Bool {
   (:text(x), :text(y)) = (a, b) else return false
   match demand {
     :one_of(labels) => labels.position(x) is some(i) and labels.position(y) is some(j) and i > j
+    :uuid => uuids.is_above(x, y)
     :max_chars(_) | :max_digits(_) => false
   }
 }
@@ -54,6 +57,7 @@ pub spec fn meets(demand: Demand, value: Value) -> Bool {
     (:max_chars(limit), :text(text)) => utf8_chars(text.bytes).size <= limit
     (:max_digits(limits), :decimal(units, places)) => is_stored_exactly(limits, units, places)
     (:one_of(labels), :text(text)) => any label in labels.keys() { label == text }
+    (:uuid, :text(text)) => uuids.is_uuid(text.bytes)
     else => true
   }
 }
@@ -68,6 +72,7 @@ pub spec fn are_in_order(demand: Demand, low: Value, high: Value) -> Bool {
         }
       }
     }
+    (:uuid, :text(x), :text(y)) => uuids.number_of(x.bytes) <= uuids.number_of(y.bytes)
     else => true
   }
 }

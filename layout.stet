@@ -121,6 +121,7 @@ pub fn of_type(declared: Type, rules: Rules) -> Layout fails SetupError {
       :scalar(:numeric, Demand.max_digits(Digits { before: precision - scale, after: scale }))
     }
     :enum(labels) => :scalar(:text, Demand.one_of(label_set(labels)))
+    :uuid => :scalar(:text, Demand.uuid)
     else => :scalar(declared, none)
   }
 }
@@ -198,6 +199,7 @@ pub spec fn describes(layout: Layout, declared: Type, rules: Rules) -> Bool {
       and limits.after == s
       and 1 <= p <= 1000
     :enum(labels) => layout is :scalar(:text, some(:one_of(set))) and set.keys() == labels
+    :uuid => layout is :scalar(:text, some(:uuid))
     else => layout is :scalar(expected, none) and expected == declared
   }
 }

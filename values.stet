@@ -2,7 +2,7 @@
 
 import time
 
-// For a type that isn't here, such as uuid, json or an enum, use `text`.
+// For a type that isn't here, such as inet or interval, use `text`.
 pub type Type =
   | text
   | boolean
@@ -28,6 +28,8 @@ pub type Type =
   | limited_numeric(Int, Int)
   // Text that equals one of these labels. Their order is that of a range's bounds.
   | enum(List<Text>)
+  // Text of 32 hex digits, with no hyphens or grouped 8-4-4-4-12.
+  | uuid
 
 // A column, or a field of a record. The name is only used in messages.
 pub data Field { name: Text, type: Type }
@@ -69,6 +71,7 @@ pub type Problem =
   | number_too_large(Int)  // The digits that are allowed before the point.
   | would_be_rounded(Int)  // The digits that are allowed after it.
   | unknown_label
+  | invalid_uuid
 
 pub data Mismatch<T> { expected: T, found: T }
 
@@ -92,6 +95,7 @@ Problem is Shown {
       :number_too_large(limit) => "the number needs more than {digits(limit)} before the point"
       :would_be_rounded(limit) => "the number would be rounded to {digits(limit)} after the point"
       :unknown_label => "the text isn't one of the enum's labels"
+      :invalid_uuid => "a uuid has to be 32 hex digits, with no hyphens or grouped 8-4-4-4-12"
     }
   }
 }
@@ -121,6 +125,7 @@ pub table type_name(expected: Type) -> Str {
   :limited_text(_)       => "text"
   :limited_numeric(_, _) => "numeric"
   :enum(_)               => "text"
+  :uuid                  => "text"
 }
 
 table kind_name(value: Value) -> Str {

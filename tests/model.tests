@@ -1,6 +1,7 @@
 // A plain statement of which values belong to a type. It shares nothing with the code or claims.
 import bulkload { Field, Type }
 import time
+import uuid
 import ./reader { Leaf, Span, Tree }
 
 pub fn fits(declared: Type, tree: Tree) -> Bool {
@@ -26,7 +27,7 @@ pub fn without_required(declared: Type) -> Type {
 pub fn plain(declared: Type) -> Type {
   match declared {
     :required(inner) => plain(inner)
-    :limited_text(_) | :enum(_) => :text
+    :limited_text(_) | :enum(_) | :uuid => :text
     :limited_numeric(_, _) => :numeric
     :array(element) => :array(plain(element))
     :record(fields) => :record(fields.map(plain_field))
@@ -73,6 +74,7 @@ fn text_fits(declared: Type, text: Str) -> Bool {
     :text | :text_separated_by(_) => true
     :limited_text(limit) => text.char_list().size <= limit
     :enum(labels) => labels.any(label => label == text)
+    :uuid => text.size is 32 | 36 and uuid.parse_any_form(text) is not none
     else => false
   }
 }
@@ -107,6 +109,9 @@ fn is_below(bound: Type, a: Leaf, b: Leaf) -> Bool {
   match (a, b) {
     (:text(x), :text(y)) if bound is :enum(labels) =>
       x != y and labels.first_where(label => label == x or label == y) == x
+    (:text(x), :text(y)) if bound is :uuid => uuid.parse_any_form(x) is some(first)
+      and uuid.parse_any_form(y) is some(second)
+      and (first.high, first.low) < (second.high, second.low)
     (:boolean(false), :boolean(true)) | (:float(_), :nan) => true
     (:int(x), :int(y)) => x < y
     (:float(x), :float(y)) => F64.from_bits(x) < F64.from_bits(y)

@@ -53,6 +53,7 @@ fn Place.has(self, problem: Problem) -> Bool {
       and digits_needed(units, places).1 > limit
       and limit == s
     :unknown_label => is_wrong and bare is :enum(_)
+    :invalid_uuid => is_wrong and bare is :uuid
   }
 }
 

@@ -101,9 +101,10 @@ fn any_scalar(edit rng: Rng) -> Type {
 }
 
 fn any_limited_scalar(edit rng: Rng) -> Type {
-  match rng.below(3) {
+  match rng.below(4) {
     0 => :limited_text(1 + rng.below(8))
-    1 => {
+    1 => :uuid
+    2 => {
       var labels = pieces + [""]
       rng.shuffle(edit labels)
       :enum(copy labels[..1 + rng.below(4)])
@@ -167,6 +168,7 @@ fn any_leaf(edit rng: Rng, declared: Type) -> Leaf {
       :decimal(units, min(scale + rng.below(3), 18))
     }
     :enum(labels) if rng.below(8) > 0 => :text(pick(edit rng, labels))
+    :uuid => :text(any_uuid(edit rng))
     :bytes => :bytes(rng.bytes(rng.below(4)))
     :date => {
       year = min(around(edit rng, 1, 9999), 9999)
@@ -181,6 +183,22 @@ fn any_leaf(edit rng: Rng, declared: Type) -> Leaf {
       :text(if rng.below(60) == 0 { text + "\u{0}" } else { text })
     }
   }
+}
+
+// They're mostly zeros, so that any digit may be the one that decides their order.
+pub fn any_uuid(edit rng: Rng) -> Text {
+  var text = List.filled(32, u8('0'))
+  for _ in 0..rng.below(3) { text[rng.below(32)] = pick(edit rng, "19aAbBfF".bytes) }
+  if rng.below(2) == 0 {
+    for at in [20, 16, 12, 8] { text.insert(at, '-') }
+  }
+
+  if rng.below(8) == 0 {
+    text[rng.below(text.size)] = pick(edit rng, "-0/:@G`g +".bytes)
+  }
+
+  if rng.below(30) == 0 { _ = text.remove(rng.below(text.size)) }
+  text.utf8_lossy()
 }
 
 fn around(edit rng: Rng, low: Int, high: Int) -> Int {
