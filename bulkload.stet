@@ -8,6 +8,7 @@ pub module
 import ./chunker { Chunker }
 import ./collector { Collector }
 import ./conversions
+import ./json_text
 import ./layout
 import ./line_map
 import ./quoting
@@ -40,6 +41,7 @@ pub type Chunk = chunker.Chunk
 pub type LineMap = line_map.LineMap
 pub type Rejection = chunker.Rejection
 pub type Problem = values.Problem
+pub type JsonProblem = json_text.JsonProblem
 pub type Mismatch<T> = values.Mismatch<T>
 pub type SetupError = layout.SetupError
 

@@ -1,10 +1,11 @@
 // Checks what a declared type asks of a scalar, beyond what its plain type does. Nothing here
 // writes, so a demand can only decide whether a value is accepted.
 
+import ./json_text
 import ./uuids
 import ./values { Places, Problem, Value }
 
-pub type Demand = max_chars(Int) | max_digits(Digits) | one_of(Set<Text>) | uuid
+pub type Demand = max_chars(Int) | max_digits(Digits) | one_of(Set<Text>) | uuid | json
 
 // How many digits a number may have before the point, and after it.
 pub data Digits { before: Size, after: Size }
@@ -22,6 +23,9 @@ pub fn check(demand: Demand, value: Value) fails Problem {
     }
     :one_of(labels) => if value is :text(text) and not labels.has(text) { fail :unknown_label }
     :uuid => if value is :text(text) and not uuids.is_valid(text) { fail :invalid_uuid }
+    :json => if value is :text(text) {
+      json_text.check(text) catch problem { fail :invalid_json(problem) }
+    }
   }
 }
 
@@ -34,7 +38,7 @@ pub fn is_above(demand: Demand, a: Value, b: Value) -> Bool {
   match demand {
     :one_of(labels) => labels.position(x) is some(i) and labels.position(y) is some(j) and i > j
     :uuid => uuids.is_above(x, y)
-    :max_chars(_) | :max_digits(_) => false
+    :max_chars(_) | :max_digits(_) | :json => false
   }
 }
 
@@ -58,6 +62,7 @@ pub spec fn meets(demand: Demand, value: Value) -> Bool {
     (:max_digits(limits), :decimal(units, places)) => is_stored_exactly(limits, units, places)
     (:one_of(labels), :text(text)) => any label in labels.keys() { label == text }
     (:uuid, :text(text)) => uuids.is_uuid(text.bytes)
+    (:json, :text(text)) => json_text.check(text) succeeds
     else => true
   }
 }

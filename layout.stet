@@ -122,6 +122,7 @@ pub fn of_type(declared: Type, rules: Rules) -> Layout fails SetupError {
     }
     :enum(labels) => :scalar(:text, Demand.one_of(label_set(labels)))
     :uuid => :scalar(:text, Demand.uuid)
+    :json => :scalar(:text, Demand.json)
     else => :scalar(declared, none)
   }
 }
@@ -200,6 +201,7 @@ pub spec fn describes(layout: Layout, declared: Type, rules: Rules) -> Bool {
       and 1 <= p <= 1000
     :enum(labels) => layout is :scalar(:text, some(:one_of(set))) and set.keys() == labels
     :uuid => layout is :scalar(:text, some(:uuid))
+    :json => layout is :scalar(:text, some(:json))
     else => layout is :scalar(expected, none) and expected == declared
   }
 }

@@ -1,6 +1,7 @@
 // Column types, the values that go in them, and the ways in which a value can fail to fit.
 
 import time
+import ./json_text { JsonProblem }
 
 // For a type that isn't here, such as inet or interval, use `text`.
 pub type Type =
@@ -30,6 +31,8 @@ pub type Type =
   | enum(List<Text>)
   // Text of 32 hex digits, with no hyphens or grouped 8-4-4-4-12.
   | uuid
+  // Text that's exactly one JSON value, for a json or jsonb column.
+  | json
 
 // A column, or a field of a record. The name is only used in messages.
 pub data Field { name: Text, type: Type }
@@ -72,6 +75,7 @@ pub type Problem =
   | would_be_rounded(Int)  // The digits that are allowed after it.
   | unknown_label
   | invalid_uuid
+  | invalid_json(JsonProblem)
 
 pub data Mismatch<T> { expected: T, found: T }
 
@@ -96,6 +100,7 @@ Problem is Shown {
       :would_be_rounded(limit) => "the number would be rounded to {digits(limit)} after the point"
       :unknown_label => "the text isn't one of the enum's labels"
       :invalid_uuid => "a uuid has to be 32 hex digits, with no hyphens or grouped 8-4-4-4-12"
+      :invalid_json(problem) => "{problem}"
     }
   }
 }
@@ -126,6 +131,7 @@ pub table type_name(expected: Type) -> Str {
   :limited_numeric(_, _) => "numeric"
   :enum(_)               => "text"
   :uuid                  => "text"
+  :json                  => "text"
 }
 
 table kind_name(value: Value) -> Str {

@@ -1,5 +1,6 @@
 // A plain statement of which values belong to a type. It shares nothing with the code or claims.
 import bulkload { Field, Type }
+import json
 import time
 import uuid
 import ./reader { Leaf, Span, Tree }
@@ -27,7 +28,7 @@ pub fn without_required(declared: Type) -> Type {
 pub fn plain(declared: Type) -> Type {
   match declared {
     :required(inner) => plain(inner)
-    :limited_text(_) | :enum(_) | :uuid => :text
+    :limited_text(_) | :enum(_) | :uuid | :json => :text
     :limited_numeric(_, _) => :numeric
     :array(element) => :array(plain(element))
     :record(fields) => :record(fields.map(plain_field))
@@ -75,7 +76,24 @@ fn text_fits(declared: Type, text: Str) -> Bool {
     :limited_text(limit) => text.char_list().size <= limit
     :enum(labels) => labels.any(label => label == text)
     :uuid => text.size is 32 | 36 and uuid.parse_any_form(text) is not none
+    :json => is_json(text)
     else => false
+  }
+}
+
+pub fn is_json(text: Str) -> Bool {
+  options = json.Options { max_depth: 1000, allow_duplicates: true, from_request: true }
+  document = json.parse_with(text, options) catch _ { return false }
+  not json.has_nul(text) and not json.has_lone_surrogate(text) and numbers_fit(document.root())
+}
+
+fn numbers_fit(node: json.Node) -> Bool {
+  match node.value() {
+    :number(number) => number.size <= 1000
+      and (number.lower_ascii().cut('e').1 else "0").to_int() is some(-1000..=1000)
+    :list(items) => items.all(numbers_fit)
+    :object(members) => members.all(member => numbers_fit(member.value))
+    else => true
   }
 }
 

@@ -54,6 +54,7 @@ fn Place.has(self, problem: Problem) -> Bool {
       and limit == s
     :unknown_label => is_wrong and bare is :enum(_)
     :invalid_uuid => is_wrong and bare is :uuid
+    :invalid_json(_) => is_wrong and bare is :json
   }
 }
 

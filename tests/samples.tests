@@ -101,10 +101,11 @@ fn any_scalar(edit rng: Rng) -> Type {
 }
 
 fn any_limited_scalar(edit rng: Rng) -> Type {
-  match rng.below(4) {
+  match rng.below(5) {
     0 => :limited_text(1 + rng.below(8))
     1 => :uuid
-    2 => {
+    2 => :json
+    3 => {
       var labels = pieces + [""]
       rng.shuffle(edit labels)
       :enum(copy labels[..1 + rng.below(4)])
@@ -169,6 +170,7 @@ fn any_leaf(edit rng: Rng, declared: Type) -> Leaf {
     }
     :enum(labels) if rng.below(8) > 0 => :text(pick(edit rng, labels))
     :uuid => :text(any_uuid(edit rng))
+    :json => :text(any_json(edit rng, 2))
     :bytes => :bytes(rng.bytes(rng.below(4)))
     :date => {
       year = min(around(edit rng, 1, 9999), 9999)
@@ -199,6 +201,45 @@ pub fn any_uuid(edit rng: Rng) -> Text {
 
   if rng.below(30) == 0 { _ = text.remove(rng.below(text.size)) }
   text.utf8_lossy()
+}
+
+const json_scalars = `null true false 0 -0 10 1.50 -0.5e3 2E+1000 1e-01000 1e1001`
+const json_characters = `a é , ] \" \\ \/ \n u0000 \u00e9 \ud7ff \uE000 \ud800\udc00 \uDBFF\uDFFF`
+const json_slips = `[ ] { } , : " \ 0 - + . e u x \u0000 \ud800 \udfff \u12`
+
+fn any_word(edit rng: Rng, list: Str) -> Text { pick(edit rng, list.words().list()) }
+
+// A few have a slip, which may be at any depth.
+pub fn any_json(edit rng: Rng, depth: Int) -> Text {
+  var text = match rng.below(if depth == 0 { 2 } else { 4 }) {
+    0 => any_word(edit rng, json_scalars)
+    1 => any_json_string(edit rng)
+    2 => "[" + List.filled_by(rng.below(3), _ => any_json(edit rng, depth - 1)).join(",") + "]"
+    else => {
+      members = List.filled_by(rng.below(3), _ => {
+        any_json_string(edit rng) + any_space(edit rng) + ":" + any_json(edit rng, depth - 1)
+      })
+
+      "\{" + any_space(edit rng) + members.join("," + any_space(edit rng)) + "}"
+    }
+  }
+
+  if rng.below(8) == 0 {
+    start = text.first_bytes(rng.below(text.size + 1))
+    end = text.last_bytes(max(text.size - start.size - rng.below(2), 0))
+    slip = if rng.below(2) == 0 { any_word(edit rng, json_slips) } else { any_space(edit rng) }
+    text = "{start}{slip}{end}"
+  }
+
+  any_space(edit rng) + text + any_space(edit rng)
+}
+
+fn any_json_string(edit rng: Rng) -> Text {
+  "\"" + List.filled_by(rng.below(3), _ => any_word(edit rng, json_characters)).join("") + "\""
+}
+
+fn any_space(edit rng: Rng) -> Text {
+  if rng.below(4) == 0 { pick(edit rng, [" ", "\t", "\r\n"]) } else { "" }
 }
 
 fn around(edit rng: Rng, low: Int, high: Int) -> Int {
