@@ -28,6 +28,11 @@ fn missing_elements() -> Case {
   }
 }
 
+// The JSON is within the limit, so all of it is checked before the next column proves too long.
+fn dense_json(json: Str, long: Str) -> Case {
+  Case { name: "dense JSON", types: [:json, :text], row: [:text(json), :text(long)] }
+}
+
 fn peak_memory() -> Int {
   :ok(_, _, peak) = Process.resource_usage() else panic("can't measure memory")
   peak
@@ -35,13 +40,19 @@ fn peak_memory() -> Int {
 
 fn main() {
   long = `\`.repeat(50 * limit)
-  cases = [
+  json = "[" + "[],".repeat(limit / 4) + "0]"
+  var cases: List<Case> = [
+    dense_json(json, long),
     wide_row(),
     missing_elements(),
     Case { name: "a long text", types: [:text], row: [:text(long)] },
     Case { name: "long bytes", types: [:bytes], row: [:bytes(long.bytes)] },
     Case { name: "a long element", types: [:array(:text)], row: [:array([:text(long)])] },
   ]
+
+  for declared in [Type.required(:text), :limited_text(1 << 40), :enum(["a"]), :uuid, :json] {
+    cases.push(Case { name: "a long {declared}", types: [declared], row: [:text(long)] })
+  }
 
   // The peak never falls, so all that isn't being measured is allocated first.
   var writers = List<Writer>()
