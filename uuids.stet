@@ -16,10 +16,19 @@ pub fn is_above(a: [u8], b: [u8]) -> Bool {
   proved require is_uuid(a) and is_uuid(b)
   claim result == (number_of(a) > number_of(b))
 
+  spec a_digits = without_hyphens(a)
+  spec b_digits = without_hyphens(b)
   for index in 0..32 {
+    invariant value_of_digits(a_digits[..index], 16) == value_of_digits(b_digits[..index], 16)
+
     x = a[place_of_digit(a, index)].lower_ascii()
     y = b[place_of_digit(b, index)].lower_ascii()
-    if x != y { return x > y }
+    prove x == a_digits[index].lower_ascii() and y == b_digits[index].lower_ascii()
+    if x != y {
+      proof first_digits_decide(a_digits, b_digits, index + 1)
+      proof first_digits_decide(b_digits, a_digits, index + 1)
+      return x > y
+    }
   }
 
   false
@@ -48,4 +57,13 @@ spec fn without_hyphens(text: [u8]) -> [u8] {
   } else {
     text
   }
+}
+
+proof fn first_digits_decide(a: [u8], b: [u8], count: Int) {
+  require 0 <= count <= a.size, a.size == b.size, every digit in b { digit_of(digit) < 16 }
+  claim if value_of_digits(a[..count], 16) > value_of_digits(b[..count], 16) {
+    value_of_digits(a, 16) > value_of_digits(b, 16)
+  }
+
+  if count < a.size { first_digits_decide(a[..a.size - 1], b[..b.size - 1], count) }
 }
