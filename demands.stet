@@ -1,6 +1,7 @@
 // Checks what a declared type asks of a scalar, beyond what its plain type does. Nothing here
 // writes, so a demand can only decide whether a value is accepted.
 
+import ./json_grammar
 import ./json_text
 import ./uuids
 import ./values { Places, Problem, Value }
@@ -62,7 +63,7 @@ pub spec fn meets(demand: Demand, value: Value) -> Bool {
     (:max_digits(limits), :decimal(units, places)) => is_stored_exactly(limits, units, places)
     (:one_of(labels), :text(text)) => any label in labels.keys() { label == text }
     (:uuid, :text(text)) => uuids.is_uuid(text.bytes)
-    (:json, :text(text)) => json_text.check(text) succeeds
+    (:json, :text(text)) => json_grammar.is_json(text.bytes)
     else => true
   }
 }
