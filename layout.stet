@@ -215,7 +215,7 @@ pub spec fn describes_fields(layouts: [FieldLayout], fields: [Field], rules: Rul
 }
 
 // `item` is the type that's `depth` levels inside the array, and maybe inside a `:required`.
-spec fn describes_items(
+pub spec fn describes_items(
   array: ArrayLayout,
   depth: Int,
   item: Type,
