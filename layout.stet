@@ -129,7 +129,7 @@ pub fn of_type(declared: Type, rules: Rules) -> Layout fails SetupError {
 
 // A Set keeps the labels' order, and finds one quickly however many there are.
 fn label_set(labels: [Text]) -> Set<Text> fails SetupError {
-  claim if succeeds { result.keys() == labels }
+  claim if succeeds { result.keys() == labels and are_labels(labels) }
 
   if labels.is_empty() { fail :no_labels }
   if labels.any(label => label.has(0)) { fail :nul_in_label }
@@ -183,7 +183,8 @@ fn of_range(bound: Type, rules: Rules) -> RangeLayout fails SetupError {
   RangeLayout { bound: of_type(bound, rules), rules: range, quoter }
 }
 
-// Whether a layout has just the caller's type and the caller's rules, at every level.
+// Whether a layout has just the caller's type and the caller's rules, at every level. No layout
+// describes a type whose limits or labels have to be refused.
 pub spec fn describes(layout: Layout, declared: Type, rules: Rules) -> Bool {
   match declared {
     :array(item) => layout is :array(array) and describes_items(array, 1, item, false, rules)
@@ -199,10 +200,18 @@ pub spec fn describes(layout: Layout, declared: Type, rules: Rules) -> Bool {
       and limits.before == p - s
       and limits.after == s
       and 1 <= p <= 1000
-    :enum(labels) => layout is :scalar(:text, some(:one_of(set))) and set.keys() == labels
+      and 0 <= s <= p
+    :enum(labels) =>
+      layout is :scalar(:text, some(:one_of(set))) and set.keys() == labels and are_labels(labels)
     :uuid => layout is :scalar(:text, some(:uuid))
     :json => layout is :scalar(:text, some(:json))
     else => layout is :scalar(expected, none) and expected == declared
+  }
+}
+
+spec fn are_labels(labels: [Text]) -> Bool {
+  labels.size > 0 and every i, label in labels {
+    not label.has(0) and every j in 0..i { labels[j] != label }
   }
 }
 
