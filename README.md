@@ -106,7 +106,7 @@ rows (1.4 GB) this way in 16 seconds and 2 MB of memory, counting the time to ma
 | Type | Value | Or convert with |
 |-|-|-|
 | any | `:missing` | `value(x)`, of an optional that's none |
-| `:text`, also for uuid, json, enums and so on | `:text(s)` | `value(s)` |
+| `:text`, also for inet, interval and other types that aren't here | `:text(s)` | `value(s)` |
 | `:text_separated_by(';')`, for a type such as box whose arrays have their own separator | `:text(s)` | `value(s)` |
 | `:boolean` | `:boolean(b)` | `value(b)` |
 | `:int16`, `:int32`, `:int64` | `:int(n)` | `value(n)` |
@@ -120,15 +120,78 @@ rows (1.4 GB) this way in 16 seconds and 2 MB of memory, counting the time to ma
 
 A row is rejected for a value of the wrong type, a wrong number of fields, a ragged array, an array
 of empty arrays, a number or date outside its type, a NUL in text, a range bound that's `:missing`,
-bounds in the wrong order, or its size.
+bounds in the wrong order, its size, or a demand that it doesn't meet.
 
+## Demands
+Six more types say what your table would refuse or alter. They can stand wherever a type can, at any
+depth. They only decide whether a row is accepted, and it's written as it would be without them.
+
+```stet
+// create type status as enum ('new', 'paid', 'sent');
+// create type item as (sku varchar(12), price numeric(5,2));
+// create table orders (id uuid not null, status status not null, items item[], extra jsonb);
+import local/bulkload { Field, Value, value }
+
+const item_fields: List<Field> = [
+  Field { name: "sku", type: :limited_text(12) },
+  Field { name: "price", type: :limited_numeric(5, 2) },
+]
+
+const columns: List<Field> = [
+  Field { name: "id", type: :required(:uuid) },
+  Field { name: "status", type: :required(:enum(["new", "paid", "sent"])) },
+  Field { name: "items", type: :array(:record(item_fields)) },
+  Field { name: "extra", type: :json },
+]
+
+fn order_values(mills: Int) -> List<Value> {
+  item = Value.record([value("AB-1042"), :decimal(mills, 3)])
+  [value("a0eebc999c0b4ef8bb6d6bb9bd380a11"), value("paid"), :array([item]), value("[1]")]
+}
+
+fn main() {
+  load = bulkload.write(columns, [1005, 1500], order_values)
+
+  // Logs "record 0, at items[0].price: the number would be rounded to 2 digits after the point".
+  for rejection in load.rejections { Log.line("{rejection}") }
+  for chunk in load.chunks { Stdout.write(chunk.bytes) }
+}
+```
+
+| Type | It takes | Or else `rejection.problem` is |
+|-|-|-|
+| `:required(T)` | any value of T but `:missing` | `:missing_required` |
+| `:limited_text(n)` | text of at most n code points, spaces included | `:text_too_long(n)` |
+| `:limited_numeric(p, s)` | a decimal that needs at most p − s digits before the point, and s after it | `:number_too_large(p - s)` or `:would_be_rounded(s)` |
+| `:enum(labels)` | text that equals a label exactly | `:unknown_label` |
+| `:uuid` | text of 32 hex digits in either case, with no hyphens or grouped 8-4-4-4-12 | `:invalid_uuid` |
+| `:json`, for json or jsonb | text that's exactly one JSON value, by RFC 8259 | `:invalid_json(why)`, of a `JsonProblem` |
+
+- `:required` is about that one place. A required array or record may be empty or have missing parts,
+  and a required field asks nothing of a record that's missing. On a range's bound or an array's inner
+  row, it changes nothing.
+- Leading zeros, and zeros that end a fraction, don't count as digits.
+- JSON may repeat a key, and its `null` isn't missing. It can't have the escape `\u0000`, an escaped
+  surrogate outside a pair, more than 1,000 levels of arrays and objects, or a number that's over
+  1,000 characters long or has an exponent beyond ±1,000.
+- A range's bounds have to be in the order of an enum's labels, or of a uuid's 128-bit value.
+- You get a `SetupError` before any row is written unless n is at least 1, p is from 1 to 1,000 and s
+  is from 0 to p, and an enum has labels that all differ and have no NUL.
+
+## What the database can still refuse
 The database can still refuse a row, and **then that whole `COPY` fails.** The line map leads from its
 message to your record. The package doesn't check:
-- your constraints, or the syntax of a type that you pass as text
-- the order of bounds that are text, arrays, records or ranges
+- that your declarations match your table, such as an enum's labels and their order
+- your other constraints, such as `UNIQUE`, `CHECK` and foreign keys, or the syntax of a type that you
+  pass as plain `:text`
+- the order of bounds that are plain or limited text, JSON, arrays, records or ranges
+- text in a database whose own encoding isn't UTF-8, which may lack a character or count in bytes
 - the size that a value takes once it's stored. PostgreSQL allows 1 GiB, and 134,217,727 elements in
   an array. A line that's well within the default `max_row_bytes` can exceed those, so lower it if
-  your arrays could be that long.
+  your arrays could be that long. `jsonb` allows only 256 MiB, which some tens of megabytes of
+  short JSON values can reach.
+
+`jsonb` also keeps only the last of a repeated key, and drops white space.
 
 ## Options
 `write` and `Writer.new` take an `Options` as their last argument.
@@ -148,6 +211,11 @@ don't replace it, or PostgreSQL will read the element `" NULL"` as missing.
 These hold for any columns and any quoting rules that are accepted.
 - A row is accepted exactly if its values fit the columns and its line is within `max_row_bytes`. So
   a mistyped field or a ragged array is always rejected, at any depth, and a row that fits never is.
+- To fit, a value has to meet each demand on it, at any depth: it's there if it's required, its text
+  or its digits are within their limits, or it's one of the labels, a uuid or JSON. Bounds that are
+  labels or uuids have to be in order.
+- A row that's accepted has the same line, byte for byte, as it would with the plain types.
+- Columns with a limit or labels that have to be refused never get past the setup.
 - An accepted row reads back as the values that were given: the same arrays, records and bounds,
   with each scalar's text unchanged. A value is read as missing only if it was, so a missing value,
   an empty string and the word NULL stay apart at every depth.
@@ -169,12 +237,14 @@ These hold for any columns and any quoting rules that are accepted.
 - "Reads back" is against a description of a reader, in reading.stet, row.stet, quoting.stet and
   copy_text.stet, and not against PostgreSQL. That reader takes the bytes as they're written, and
   follows the rules that you give. It stops at a scalar's text, and doesn't parse that.
-- "Fit" is defined in nesting.stet, scalars.stet and ranges.stet. scalars.stet also defines each
-  scalar's text, but for a float, a date or a timestamp, that's whatever Stet's library prints.
+- "Fit" is defined in nesting.stet, scalars.stet, ranges.stet, demands.stet, uuids.stet and
+  json_grammar.stet, and not by PostgreSQL. scalars.stet also defines each scalar's text, but for a
+  float, a date or a timestamp, that's whatever Stet's library prints.
 - The claim on `write` is for a `values_of` that has no effects. Its loop is proved here for the
   demo's records. The rest of its work, in collector.stet, is proved for any rows.
 - The limit on buffers counts their bytes after each value and row. It leaves out their spare
-  capacity, your own values, the chunks, the line maps and the rejections.
+  capacity, your own values, the chunks, the line maps, the rejections, and the list of up to 1,000
+  open brackets in a JSON value.
 - The proofs are about calls that return or fail. Indexes and arithmetic that aren't proved safe are
   checked at run time, and so is the stack, whose depth follows that of your column types.
 
@@ -183,14 +253,17 @@ These hold for any columns and any quoting rules that are accepted.
 - That a scalar's text parses to the same value, and that chunks are UTF-8 with no NUL. Generated
   rows, with every type of scalar and under generated quoting rules, are compared with an independent
   reader and a separate statement of what fits.
-- A rejection's path and problem, which rules and types are refused at setup, that `write` fills its
-  chunks as a `Writer` does, and the conversions by `value` and `decimal`.
+- That the proofs' JSON and uuids are what another parser takes them to be. Generated texts are
+  compared with Stet's own parsers.
+- A rejection's path, problem and message, which `SetupError` you get, that sound rules and types get
+  none, that `write` fills its chunks as a `Writer` does, and the conversions by `value` and `decimal`.
 - That `stet check` refuses a caller who doesn't end a `Writer`, or uses it afterwards. That's the
   language's rule for its type, and test/callers.stet tries it on the streaming example above.
 - The real memory that it takes to reject a row. test/row_memory.stet allows ten times the limit, for
-  wide rows, long values and long arrays.
+  wide rows, long values, long arrays and JSON.
 
 The tests need no database. As a one-time check, some 23,000 generated rows of 900 random types were
 tried on PostgreSQL 15. Each row that loaded matched the same value built in SQL, and each that the
 package rejected was refused there too. The only others were ranges whose bounds were text or
-containers, in the wrong order.
+containers, in the wrong order. That was before the demands were added, and they haven't been tried
+on a database.

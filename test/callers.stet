@@ -101,7 +101,25 @@ fn check_streaming(project: Path) {
   }
 }
 
+fn check_demands(project: Path) {
+  expect_success(exec.run("stet new . tool empty", Start { folder: project }))
+  add_package(project)
+  example = between(io.read_text("README.md"), "// create type status", "```")
+  io.save("{project}/src/main.stet", example)
+  expect_success(exec.run("stet build src/main.stet --dev -o orders", Start { folder: project }))
+
+  program: Path = "{project}/orders"
+  run = exec.run("{program}")
+  expect_success(run)
+  row = "a0eebc999c0b4ef8bb6d6bb9bd380a11\tpaid\t\{\"(AB-1042,1.500)\"}\t[1]\n"
+  if run.unchecked_output != row.bytes
+      or not run.error.contains(between(example, "record 0", `"`)) {
+    panic("the example printed {concat([run.unchecked_output, run.error]).utf8_lossy()}")
+  }
+}
+
 fn main() {
+  io.with_temp_folder(check_demands)
   io.with_temp_folder(check_streaming)
   io.with_temp_folder(check_waiting_page)
 }
