@@ -42,7 +42,6 @@ pub fn check(text: [u8]) fails JsonProblem {
   var closers = List<u8>(), at = skip_space(text, 0)
   loop {
     invariant 0 <= at <= text.size and closers.size <= max_depth
-    invariant every closer in closers { closer is ']' | '}' }
     invariant grammar.is_json(text)
       == ends_well(text, grammar.value_end(text, at, closers.size), closers)
 
@@ -60,7 +59,6 @@ pub fn check(text: [u8]) fails JsonProblem {
     }
 
     while closers.size > 0 and text.get(at) == closers.last() {
-      invariant 0 <= at <= text.size and closers.size <= max_depth
       invariant every closer in closers { closer is ']' | '}' }
       invariant grammar.is_json(text) == ends_well(text, at, closers)
 
@@ -88,9 +86,7 @@ spec fn ends_well(text: [u8], value_end: Int?, closers: [u8]) -> Bool {
 fn skip_space(text: [u8], at: Size) -> Size {
   claim result == grammar.space_end(text, at)
 
-  end = text.skip(at, white_space)
-  prove every i in at..=end { grammar.space_end(text, at) == grammar.space_end(text, i) }
-  end
+  text.skip(at, white_space)
 }
 
 // Skips the white space after the mark too.

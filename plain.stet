@@ -42,10 +42,7 @@ pub proof fn demands_change_no_byte(
   }
 
   fields_are_relaxed(plain, declared, rules, plain_columns, columns)
-  if nesting.fields_fit(columns, found) {
-    fields_agree(plain_columns, columns, found)
-    lines_agree(plain_columns, columns, found, 0)
-  }
+  if nesting.fields_fit(columns, found) { fields_agree(plain_columns, columns, found) }
 }
 
 // Whether `a` is written just as `b` is, and demands nothing.
@@ -217,11 +214,4 @@ proof fn records_agree(a: RecordLayout, b: RecordLayout, found: [Value], done: I
   claim nesting.fields_from(a, found, done) == nesting.fields_from(b, found, done)
 
   if done < found.size { records_agree(a, b, found, done + 1) }
-}
-
-proof fn lines_agree(a: [FieldLayout], b: [FieldLayout], found: [Value], done: Int) {
-  require agree_on_fields(a, b, found), 0 <= done
-  claim row.line_from(a, found, done) == row.line_from(b, found, done)
-
-  if done < found.size { lines_agree(a, b, found, done + 1) }
 }
