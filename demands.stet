@@ -1,7 +1,6 @@
 // Checks what a declared type asks of a scalar, beyond what its plain type does. Nothing here
 // writes, so a demand can only decide whether a value is accepted.
 
-import hint
 import ./json_grammar
 import ./json_text
 import ./uuids
@@ -16,8 +15,6 @@ pub data Digits { before: Size, after: Size }
 pub fn check(demand: Demand, value: Value) fails Problem {
   claim succeeds == meets(demand, value)
 
-  // Inlined in the encoder, this slows down the values that have no demand.
-  hint.no_inline()
   match demand {
     :max_chars(limit) => if value is :text(text) and text.char_count() > limit {
       fail :text_too_long(limit)
@@ -38,7 +35,6 @@ pub fn is_above(demand: Demand, a: Value, b: Value) -> Bool {
   proved require meets(demand, a) and meets(demand, b)
   claim result == not are_in_order(demand, a, b)
 
-  hint.no_inline()  // As in `check`.
   (:text(x), :text(y)) = (a, b) else return false
   match demand {
     :one_of(labels) => labels.position(x) is some(i) and labels.position(y) is some(j) and i > j

@@ -5,7 +5,6 @@
 // Each method claims that it adds the text that nesting.stet describes, and that it only fails if
 // the value doesn't fit or that text would pass the limit.
 
-import ./demands
 import ./layout { ArrayLayout, FieldLayout, Layout, RangeLayout, RecordLayout }
 import ./nesting
 import ./quoting { Quoter }
@@ -84,10 +83,7 @@ fn Encoder.add(edit self, layout: Layout, value: Value) fails Flaw {
   claim if succeeds { @text.size <= @max_bytes + slack }
 
   match layout {
-    :scalar(expected, demand) => {
-      scalars.add(edit @text, expected, value)
-      if demand is some(wanted) { demands.check(wanted, value) }
-    } catch problem {
+    :scalar(expected, demand) => scalars.add(edit @text, expected, value, demand) catch problem {
       fail Flaw { problem }
     }
     :array(array) => {

@@ -29,7 +29,8 @@ pub fn problem(bound_type: Type, lower: Bound, upper: Bound, demand: Demand? = n
   none
 }
 
-// This is false for text and containers, whose order only the database knows.
+// This is false for text and containers. Unless a demand gives their order, only the database knows
+// it.
 fn is_above(a: Value, b: Value) -> Bool {
   match a {
     :boolean(x) => b is :boolean(y) and x > y

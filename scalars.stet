@@ -2,6 +2,7 @@
 // refused here, since there it would end the whole load.
 
 import time
+import ./demands { Demand }
 import ./values { Places, Problem, Type, Value }
 
 // The database has no year 0, and Stet's dates end with the year 9999.
@@ -11,14 +12,17 @@ const end_of_moments = time.Date { year: 9999, month: 12, day: 31 }.start_of_day
 // No scalar's text is longer than this, unless it's text or bytes.
 pub const max_short_size = 100
 
-pub fn add(edit out: List<u8>, expected: Type, value: Value) fails Problem {
-  claim succeeds == fits(expected, value)
+pub fn add(edit out: List<u8>, expected: Type, value: Value, demand: Demand? = none) fails Problem {
+  claim succeeds
+    == (fits(expected, value)
+      and if demand is some(wanted) { demands.meets(wanted, value) } else { true })
   claim if succeeds { out == old out + written(value) } else { out == old out }
   claim if value is not :text(_) | :bytes(_) { out.size <= old out.size + max_short_size }
 
   match value {
     :text(text) if expected is :text | :text_separated_by(_) => {
       if text.has(0) { fail :nul_in_text }
+      if demand is some(wanted) { demands.check(wanted, value) }
       out.extend(text)
     }
     :boolean(flag) if expected is :boolean => out.push(if flag { 't' } else { 'f' })
@@ -27,7 +31,10 @@ pub fn add(edit out: List<u8>, expected: Type, value: Value) fails Problem {
       out.extend_number(number, 10)
     }
     :float(number) if expected is :float64 => add_float(edit out, number)
-    :decimal(units, places) if expected is :numeric => add_decimal(edit out, units, places)
+    :decimal(units, places) if expected is :numeric => {
+      if demand is some(wanted) { demands.check(wanted, value) }
+      add_decimal(edit out, units, places)
+    }
     :bytes(bytes) if expected is :bytes => add_hex(edit out, bytes)
     :date(date) if expected is :date => {
       if date.year == 0 { fail :out_of_range }
