@@ -1,9 +1,10 @@
 # Notes
 
 ## Open questions about the spec
-- Should JSON have a limit on its size? `jsonb` can't store a string, an array or an object of 256 MiB,
-  which is within the default `max_row_bytes`, but `json` can. The ticket gives no such limit, so
-  there's none, and README.md tells a caller to lower `max_row_bytes`.
+- What should become of empty text in a column, when the marker is empty? The ticket doesn't say.
+  `COPY … NULL ''` reads an empty field as missing, and the format has no other way to write empty
+  text. Rule 2 forbids that mix-up, so the row is rejected, as `:would_be_missing`. A caller who wants
+  it loaded as missing can pass `:missing`.
 
 ## Rules that must always hold
 1. What the database reads is what I wrote, however deeply it's nested.
@@ -21,9 +22,16 @@
    deep the value lies. The demands are required, limited text, limited numeric, enum, uuid and JSON.
 10. A demand only decides whether a row is accepted. An accepted row is written byte for byte as it
     would be with the plain types.
+11. Every missing column of an accepted row is written as the marker that I chose.
+12. A load that chooses no marker gives the same answers as before there was a choice, and is as fast.
 
 ## Other rules
-- The caller can change the quoting rules of each container, but not those of the row around them.
+- The caller can change the quoting rules of each container. Of the row around them, only the marker
+  for a missing column can change.
+- A column of any type whose text is just the marker gets an escape, to keep rule 2. Its first
+  character is written in octal if it's ASCII, and otherwise after a backslash.
+- Empty text has to fit its column's type and demand before it's rejected over an empty marker.
+- The marker is checked before the columns are, and even if no column can be missing.
 - A value is never converted: an `:int` in a float64, numeric or text column is a mistyped field.
 - An array has the dimensions that its type declares, six at most. An empty list fits any of them.
 - A missing row of a two-dimensional array makes it ragged. A missing element doesn't.
@@ -44,3 +52,4 @@
 - A missing bound is `:missing_bound`, and a missing inner row is `:ragged_array`, required or not.
 - A JSON number's length includes its signs, point and exponent. Its exponent is the one that's
   written, so `1e0001000` is accepted and `0e1001` isn't. A byte order mark isn't white space.
+- JSON has no size limit of its own. `max_row_bytes` is the way to set one.
