@@ -188,8 +188,10 @@ message to your record. The package doesn't check:
 - text in a database whose own encoding isn't UTF-8, which may lack a character or count in bytes
 - the size that a value takes once it's stored. PostgreSQL allows 1 GiB, and 134,217,727 elements in
   an array. A line that's well within the default `max_row_bytes` can exceed those, so lower it if
-  your arrays could be that long. `jsonb` allows only 256 MiB, which some tens of megabytes of
-  short JSON values can reach.
+  your arrays could be that long.
+- the size of a JSON value, which has no limit of its own, so use `max_row_bytes` to set one. `jsonb`
+  allows only 256 MiB as stored, and short values reach its limits much sooner: PostgreSQL 15 loaded
+  an array of 16,777,216 zeros, which is 34 MB, and refused one with a zero more.
 
 `jsonb` also keeps only the last of a repeated key, and drops white space.
 
