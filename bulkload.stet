@@ -59,8 +59,9 @@ pub fn write<Record: Any, E>(
 
   // Just the records that fit are written, in order, and the maps and rejections lead back to them.
   spec layouts = layout.of_fields(columns, options.rules)
+  spec marker = options.missing_marker.bytes
   spec wanted =
-    records.map(record => row.line_for(layouts, options.max_row_bytes, values_of(record)))
+    records.map(record => row.line_for(layouts, marker, options.max_row_bytes, values_of(record)))
   claim if succeeds {
     collector.is_load_of(result, wanted, options.max_chunk_bytes)
   }

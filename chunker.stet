@@ -1,6 +1,7 @@
 // Gathers rows into chunks, each with a map of which record its lines came from. Both a Writer and
 // `write` are built on this.
 
+import ./copy_text { Marker }
 import ./layout { Rules, SetupError }
 import ./line_map { LineMap }
 import ./row { RowWriter }
@@ -12,6 +13,9 @@ pub data Options {
   max_chunk_bytes: Size = 1 << 20,
   // A longer row is rejected. PostgreSQL ends the load at a line of 1 GiB.
   max_row_bytes: Size = 1_000_000_000,
+  // What's written for a missing column, which has to be the `NULL` of your `COPY` command. Unless
+  // it's `\N`, it can't have a backslash, a tab, a line feed, a carriage return or a NUL.
+  missing_marker: Text = copy_text.default_marker,
 }
 
 // Whole rows, in UTF-8. Its `lines` count from its own first row.
@@ -41,8 +45,9 @@ pub type Chunker {
   claim every method { @has_setup_of(old self) }
 
 pub fn Chunker.new(columns: [Field], options: Options) -> Chunker fails SetupError {
+  marker = Marker.new(options.missing_marker) else fail SetupError.invalid_missing_marker
   Chunker {
-    row: RowWriter.new(layout.of_fields(columns, options.rules), options.max_row_bytes),
+    row: RowWriter.new(layout.of_fields(columns, options.rules), marker, options.max_row_bytes),
     max_chunk_bytes: options.max_chunk_bytes,
   }
 }
@@ -72,11 +77,12 @@ pub fn Chunker.flush(edit self) -> Chunk? {
 }
 
 pub spec fn Chunker.line_for(self, values: [Value]) -> [u8]? {
-  row.line_for(@row.columns, @row.max_bytes, values)
+  row.line_for(@row.columns, @row.marker.text.bytes, @row.max_bytes, values)
 }
 
 pub spec fn Chunker.has_setup_of(self, other: Chunker) -> Bool {
   identical(@row.columns, other.row.columns)
+    and @row.marker.text == other.row.marker.text
     and @row.max_bytes == other.row.max_bytes
     and @max_chunk_bytes == other.max_chunk_bytes
 }

@@ -1,11 +1,56 @@
 // The outermost layer of the format: a row is a line, its fields are separated by tabs, and a
-// backslash starts an escape. A database also takes `\N` for a missing value, and `\.` for the end
-// of the load.
+// backslash starts an escape. A database also takes `\.` for the end of the load, and a marker,
+// usually `\N`, for a missing value. It looks for the marker before it undoes the escapes.
 
 const special = ascii_set("\\\t\n\r")
 
+pub const default_marker: Text = `\N`
+
+// What's written for a missing field.
+pub type Marker { pub readonly text: Text, is_default: Bool }
+  claim is_marker(@text.bytes) and @is_default == (@text.bytes == ['\\', 'N'])
+
+// Returns none if the text would start an escape, end its field or be refused by the database.
+pub fn Marker.new(text: Str) -> Marker? {
+  claim (result is not none) == is_marker(text.bytes)
+  claim if result is some(marker) { marker.text == text }
+
+  is_default = text == default_marker
+  if not is_default and text.bytes.any(byte => byte == 0 or special.has(byte)) { return none }
+  Marker { text, is_default }
+}
+
 // Appends a field that has a value.
-pub fn add_field(edit out: List<u8>, text: [u8]) {
+pub fn add_field(edit out: List<u8>, marker: Marker, text: [u8]) {
+  proved require can_write(marker.text.bytes, text)
+  claim out == old out + written(marker.text.bytes, text)
+
+  // The usual escapes already set a text apart from the default marker.
+  if not marker.is_default and text == marker.text.bytes {
+    add_disguised(edit out, text)
+  } else {
+    add_escaped(edit out, text)
+  }
+}
+
+// Escapes the first character, so that the text isn't taken for the marker. A backslash alone would
+// change some ASCII characters, as in `\n` or `\.`, and octal would split any other character.
+fn add_disguised(edit out: List<u8>, text: [u8]) {
+  proved require text.size > 0
+  claim out == old out + disguised(text)
+
+  first = text[0]
+  out.push('\\')
+  if first < 128 {
+    out.extend(['0' + first / 64, '0' + first / 8 % 8, '0' + first % 8])
+  } else {
+    out.push(first)
+  }
+
+  out.extend(text[1..])
+}
+
+fn add_escaped(edit out: List<u8>, text: [u8]) {
   claim out == old out + escaped(text)
 
   var at = 0
@@ -30,16 +75,31 @@ pub fn add_field(edit out: List<u8>, text: [u8]) {
   }
 }
 
-pub fn add_missing_field(edit out: List<u8>) {
-  claim out == old out + ['\\', 'N']
+pub fn add_missing_field(edit out: List<u8>, marker: Marker) {
+  claim out == old out + marker.text.bytes
 
-  out.push('\\')
-  out.push('N')
+  out.extend(marker.text)
+}
+
+pub spec fn is_marker(text: [u8]) -> Bool {
+  text == ['\\', 'N'] or every byte in text { byte is not '\\' | '\t' | '\n' | '\r' | 0 }
+}
+
+// Empty text has nothing to escape, so it can't be told from an empty marker.
+pub spec fn can_write(marker: [u8], field: [u8]?) -> Bool {
+  if field is some(text) { text.size > 0 or marker.size > 0 } else { true }
 }
 
 // The text of a field, which is none if it's missing.
-pub spec fn written(field: [u8]?) -> [u8] {
-  if field is some(text) { escaped(text) } else { ['\\', 'N'] }
+pub spec fn written(marker: [u8], field: [u8]?) -> [u8] {
+  text = field else return marker
+  if text == marker and marker != ['\\', 'N'] { disguised(text) } else { escaped(text) }
+}
+
+spec fn disguised(text: [u8]) -> [u8] {
+  first = text.first() else return []
+  if first >= 128 { return ['\\'] + text }
+  ['\\', '0' + first / 64, '0' + first / 8 % 8, '0' + first % 8] + text[1..]
 }
 
 pub spec fn escaped(text: [u8]) -> [u8] {
@@ -64,9 +124,9 @@ spec fn escaped_byte(byte: u8) -> [u8] {
 // A field's text, which is none if it's missing, and the input that's left after it.
 pub spec data FieldReading { text: [u8]?, rest: [u8] }
 
-pub spec fn next_field(input: [u8]) -> FieldReading {
+pub spec fn next_field(marker: [u8], input: [u8]) -> FieldReading {
   end = input.find_where(byte => byte is '\t' | '\n' | '\r') else input.size
-  text: [u8]? = if input[..end] == ['\\', 'N'] { none } else { read_field(input[..end]) }
+  text: [u8]? = if input[..end] == marker { none } else { read_field(input[..end]) }
   FieldReading { text, rest: input[end..] }
 }
 
@@ -75,6 +135,7 @@ spec fn read_field(input: [u8]) -> [u8] {
   first = input.first() else return []
   if first is '\t' | '\n' | '\r' { return [] }
   if first != '\\' or input.size == 1 { return [first] + read_field(input[1..]) }
+  if octal_escape(input) is some(byte) { return [byte] + read_field(input[4..]) }
 
   byte: u8 = match input[1] {
     't' => '\t'
@@ -86,6 +147,13 @@ spec fn read_field(input: [u8]) -> [u8] {
   [byte] + read_field(input[2..])
 }
 
+// The character, if `input` starts with a backslash and the three octal digits of an ASCII one.
+spec fn octal_escape(input: [u8]) -> u8? {
+  ['\\', high, middle, low, ..] = input else return none
+  if not ('0' <= high <= '1' and '0' <= middle <= '7' and '0' <= low <= '7') { return none }
+  64 * (high - '0') + 8 * (middle - '0') + (low - '0')
+}
+
 // Whether a reader gets through all of `input` without meeting the end of a row or of the load,
 // and isn't left in the middle of an escape. The only escapes allowed are those that this module
 // means to write, so `\.` is ruled out.
@@ -95,13 +163,18 @@ pub spec fn stays_in_row(input: [u8]) -> Bool {
     return first != '\n' and first != '\r' and stays_in_row(input[1..])
   }
 
-  input.size >= 2 and input[1] is '\\' | 't' | 'n' | 'r' | 'N' and stays_in_row(input[2..])
+  input.size >= 2
+    and (input[1] is '\\' | 't' | 'n' | 'r' | 'N'
+      or input[1] >= 128
+      or octal_escape(input) is not none)
+    and stays_in_row(input[2..])
 }
 
 // A field is read back exactly, as missing only if it was, and the reader stops just where it ends.
-pub proof fn written_reads_back(field: [u8]?, rest: [u8]) {
+pub proof fn written_reads_back(marker: [u8], field: [u8]?, rest: [u8]) {
+  require is_marker(marker), can_write(marker, field)
   require rest.size > 0, rest[0] is '\t' | '\n'
-  claim next_field(written(field) + rest) == FieldReading { text: field, rest }
+  claim next_field(marker, written(marker, field) + rest) == FieldReading { text: field, rest }
 
   if field is some(text) {
     field_reads_back(text, [])
@@ -120,7 +193,10 @@ pub proof fn field_reads_back(text: [u8], rest: [u8]) {
 }
 
 // No text is written as the mark of a missing value.
-pub proof fn field_is_not_missing(text: [u8]) { claim escaped(text) != ['\\', 'N'] }
+pub proof fn field_is_not_missing(marker: [u8], text: [u8]) {
+  require is_marker(marker), can_write(marker, text)
+  claim written(marker, text) != marker
+}
 
 // No text ends its field, its row or the load.
 pub proof fn field_ends_nothing(text: [u8]) {

@@ -42,6 +42,7 @@ pub type SetupError =
   | no_labels
   | repeated_label
   | nul_in_label
+  | invalid_missing_marker
 
 SetupError is Shown {
   fn text(self) -> Text {
@@ -56,6 +57,8 @@ SetupError is Shown {
       :no_labels => "an enum has to have a label"
       :repeated_label => "an enum can't have the same label twice"
       :nul_in_label => "an enum's label can't contain a NUL character"
+      :invalid_missing_marker =>
+        `missing_marker has to be \N, or have no backslash, tab, line break or NUL`
     }
   }
 }

@@ -31,14 +31,15 @@ pub proof fn demands_change_no_byte(
   rules: Rules,
   columns: [FieldLayout],
   plain_columns: [FieldLayout],
+  marker: [u8],
   max_bytes: Int,
   found: [Value],
 ) {
   require are_plain_fields(plain, declared)
   require layout.describes_fields(columns, declared, rules)
   require layout.describes_fields(plain_columns, plain, rules)
-  claim if row.line_for(columns, max_bytes, found) is some(line) {
-    row.line_for(plain_columns, max_bytes, found) == line
+  claim if row.line_for(columns, marker, max_bytes, found) is some(line) {
+    row.line_for(plain_columns, marker, max_bytes, found) == line
   }
 
   fields_are_relaxed(plain, declared, rules, plain_columns, columns)

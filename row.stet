@@ -1,7 +1,7 @@
 // Writes one row as one line, apart from the output, so that a flaw in its last field can't leave
 // the first ones behind.
 
-import ./copy_text
+import ./copy_text { Marker }
 import ./encoder { Encoder, Flaw }
 import ./layout { FieldLayout }
 import ./nesting
@@ -10,6 +10,7 @@ import ./values { Value }
 
 pub type RowWriter {
   pub readonly columns: List<FieldLayout>,
+  pub readonly marker: Marker,
   pub readonly max_bytes: Size,
   encoder: Encoder,
   pub readonly line: List<u8> = [],
@@ -19,32 +20,43 @@ pub type RowWriter {
   // However wide a row is, only one field gets past the limit, and its escapes at most double it.
   claim @line.size <= 3 * @max_bytes + 2 * encoder.slack + 1
 
-pub fn RowWriter.new(take columns: List<FieldLayout>, max_bytes: Size) -> RowWriter {
-  RowWriter { columns, max_bytes, encoder: Encoder.new(max_bytes) }
+pub fn RowWriter.new(
+  take columns: List<FieldLayout>,
+  take marker: Marker,
+  max_bytes: Size,
+) -> RowWriter {
+  RowWriter { columns, marker, max_bytes, encoder: Encoder.new(max_bytes) }
 }
 
 // Leaves the row in `line`, which means nothing after a failure.
 pub fn RowWriter.write(edit self, values: [Value]) fails Flaw {
-  claim succeeds == (line_for(@columns, @max_bytes, values) is not none)
-  claim if succeeds { @line == line_from(@columns, values, 0) }
+  spec marker = (old @marker).text.bytes
+  claim succeeds == (line_for(@columns, marker, @max_bytes, values) is not none)
+  claim if succeeds { @line == line_from(@columns, marker, values, 0) }
   claim if succeeds { is_row(@line, @columns.size) and @line.size <= @max_bytes }
-  claim if succeeds { reads_as(@columns, @line, values) } by {
-    row_reads_back(@columns, values, 0, [])
+  claim if succeeds { reads_as(@columns, marker, @line, values) } by {
+    row_reads_back(@columns, marker, values, 0, [])
   }
 
   encoder.check_field_count(@columns, values)
   @line.clear()
   for index, column in @columns {
-    invariant @line + line_from(@columns, values, index) == line_from(@columns, values, 0)
+    invariant @line + line_from(@columns, marker, values, index)
+      == line_from(@columns, marker, values, 0)
 
     value = values[index]
     encoder.check_required(column.is_required, value) catch flaw { fail flaw.inside(column.name) }
     if value is :missing {
-      add_field(edit @line, index, none)
+      encoder.check_size(@line.size + @marker.text.size, @max_bytes)
+      add_field(edit @line, @marker, index, none)
     } else {
       encoder.check_size(@line.size + encoder.least_size(column.layout, value), @max_bytes)
       @encoder.encode(column.layout, value) catch flaw { fail flaw.inside(column.name) }
-      add_field(edit @line, index, @encoder.text[..])
+      if @marker.text.is_empty() and @encoder.text.is_empty() {
+        fail Flaw { path: column.name, problem: :would_be_missing }
+      }
+
+      add_field(edit @line, @marker, index, @encoder.text[..])
     }
 
     // Each column may be within the limit, while all of them together are many times over it.
@@ -55,10 +67,13 @@ pub fn RowWriter.write(edit self, values: [Value]) fails Flaw {
   encoder.check_size(@line.size, @max_bytes)
 }
 
-fn add_field(edit line: List<u8>, index: Size, field: [u8]?) {
-  proved require has_fields(line, index)
+fn add_field(edit line: List<u8>, marker: Marker, index: Size, field: [u8]?) {
+  proved require has_fields(line, index), copy_text.can_write(marker.text.bytes, field)
   claim has_fields(line, index + 1)
-  claim line == old line + nesting.separator_before(index, '\t') + copy_text.written(field)
+  claim line
+    == old line
+      + nesting.separator_before(index, '\t')
+      + copy_text.written(marker.text.bytes, field)
 
   if index > 0 {
     proof copy_text.joining_stays_in_row(line, ['\t'])
@@ -68,25 +83,35 @@ fn add_field(edit line: List<u8>, index: Size, field: [u8]?) {
   if field is some(text) {
     proof copy_text.field_ends_nothing(text)
     proof copy_text.joining_stays_in_row(line, copy_text.escaped(text))
-    copy_text.add_field(edit line, text)
+    copy_text.add_field(edit line, marker, text)
   } else {
     proof copy_text.joining_stays_in_row(line, ['\\', 'N'])
-    copy_text.add_missing_field(edit line)
+    copy_text.add_missing_field(edit line, marker)
   }
 }
 
 // A row's line, or none if the row has to be rejected.
-pub spec fn line_for(columns: [FieldLayout], max_bytes: Int, values: [Value]) -> [u8]? {
-  line = line_from(columns, values, 0)
-  if nesting.fields_fit(columns, values) and line.size <= max_bytes { line } else { none }
+pub spec fn line_for(
+  columns: [FieldLayout],
+  marker: [u8],
+  max_bytes: Int,
+  values: [Value],
+) -> [u8]? {
+  line = line_from(columns, marker, values, 0)
+  if can_write(columns, marker, values) and line.size <= max_bytes { line } else { none }
+}
+
+spec fn can_write(columns: [FieldLayout], marker: [u8], values: [Value]) -> Bool {
+  nesting.fields_fit(columns, values)
+    and every i, value in values { copy_text.can_write(marker, field_text(columns[i], value)) }
 }
 
 // What's left of a row's line once `done` of its fields are written.
-pub spec fn line_from(columns: [FieldLayout], values: [Value], done: Int) -> [u8] {
+pub spec fn line_from(columns: [FieldLayout], marker: [u8], values: [Value], done: Int) -> [u8] {
   if not (0 <= done < values.size and done < columns.size) { return ['\n'] }
   nesting.separator_before(done, '\t')
-    + copy_text.written(field_text(columns[done], values[done]))
-    + line_from(columns, values, done + 1)
+    + copy_text.written(marker, field_text(columns[done], values[done]))
+    + line_from(columns, marker, values, done + 1)
 }
 
 pub spec fn field_text(column: FieldLayout, value: Value) -> [u8]? {
@@ -103,13 +128,13 @@ spec fn has_fields(text: [u8], field_count: Int) -> Bool {
 }
 
 // Whether a database finds just these values in the line, at every depth.
-pub spec fn reads_as(columns: [FieldLayout], line: [u8], values: [Value]) -> Bool {
-  read_row(columns, line, 0)
+pub spec fn reads_as(columns: [FieldLayout], marker: [u8], line: [u8], values: [Value]) -> Bool {
+  read_row(columns, marker, line, 0)
     == Parts { trees: values.map(value => reading.tree_of(value)), rest: [] }
 }
 
 // Reads the rest of a row, of which `done` fields have been read.
-spec fn read_row(columns: [FieldLayout], input: [u8], done: Int) -> Parts? {
+spec fn read_row(columns: [FieldLayout], marker: [u8], input: [u8], done: Int) -> Parts? {
   require done >= 0
   decreases columns.size - done
 
@@ -117,28 +142,35 @@ spec fn read_row(columns: [FieldLayout], input: [u8], done: Int) -> Parts? {
     return Parts { trees: [], rest: try reading.after_mark('\n', input) }
   }
 
-  field = copy_text.next_field(try reading.after_separator(done, '\t', input))
+  field = copy_text.next_field(marker, try reading.after_separator(done, '\t', input))
   tree = if field.text is some(text) {
     try reading.read_value(columns[done].layout, text)
   } else {
     Tree.missing
   }
 
-  later = try read_row(columns, field.rest, done + 1)
+  later = try read_row(columns, marker, field.rest, done + 1)
   Parts { trees: [tree] + later.trees, rest: later.rest }
 }
 
 // A row that fits is read back exactly, whatever follows it, and the reader stops where it ends.
-pub proof fn row_reads_back(columns: [FieldLayout], values: [Value], done: Int, rest: [u8]) {
-  require nesting.fields_fit(columns, values), 0 <= done <= values.size
-  claim read_row(columns, line_from(columns, values, done) + rest, done)
+pub proof fn row_reads_back(
+  columns: [FieldLayout],
+  marker: [u8],
+  values: [Value],
+  done: Int,
+  rest: [u8],
+) {
+  require copy_text.is_marker(marker), can_write(columns, marker, values)
+  require 0 <= done <= values.size
+  claim read_row(columns, marker, line_from(columns, marker, values, done) + rest, done)
     == Parts { trees: values.map(value => reading.tree_of(value))[done..], rest }
 
   if done < values.size {
-    later = line_from(columns, values, done + 1) + rest
-    copy_text.written_reads_back(field_text(columns[done], values[done]), later)
+    later = line_from(columns, marker, values, done + 1) + rest
+    copy_text.written_reads_back(marker, field_text(columns[done], values[done]), later)
     if values[done] is not :missing { reading.value_reads_back(columns[done].layout, values[done]) }
-    row_reads_back(columns, values, done + 1, rest)
+    row_reads_back(columns, marker, values, done + 1, rest)
   }
 }
 

@@ -1,8 +1,13 @@
 import ./values { Field, Type }
 
+fn writer_for(columns: [Field], max_bytes: Int, marker: Str = `\N`) -> RowWriter {
+  checked = Marker.new(marker) else panic("not a marker")
+  RowWriter.new(layout.of_fields(columns, layout.postgres), checked, max_bytes)
+}
+
 fn line_of(types: [Type], row: [Value], max_bytes: Int = 1000) -> Text {
   columns = List.filled_by(types.size, i => Field { name: "c{i}", type: types[i] })
-  var writer = RowWriter.new(layout.of_fields(columns, layout.postgres), max_bytes)
+  var writer = writer_for(columns, max_bytes)
   writer.write(row)
   writer.line.utf8_lossy()
 }
@@ -38,7 +43,7 @@ test "the size limit counts the escapes and the newline" {
 
 test "a wide row is rejected as soon as it's too long" {
   columns = List.filled(1000, Field { name: "c", type: :array(:text) })
-  var writer = RowWriter.new(layout.of_fields(columns, layout.postgres), 100)
+  var writer = writer_for(columns, 100)
   value = each(Value.missing, :array([:text(`"`)]))
   expect writer.write(List.filled(1000, value)) fails Flaw { path: "", problem: :too_large(100) }
   expect writer.line.size <= 110
@@ -47,9 +52,15 @@ test "a wide row is rejected as soon as it's too long" {
 test "a long value is rejected before it's copied, and its type still comes first" {
   long = "a".repeat(2000)
   columns = [Field { name: "c", type: :text }]
-  var writer = RowWriter.new(layout.of_fields(columns, layout.postgres), 100)
+  var writer = writer_for(columns, 100)
   expect writer.write([:text(long)]) fails Flaw { path: "", problem: :too_large(100) }
   expect writer.line.is_empty() and writer.encoder.text.is_empty()
 
   expect line_of([:bytes], [:text(long)]) fails Flaw { path: "c0", problem: :wrong_type(_) }
+}
+
+test "a long marker is rejected before it's copied" {
+  var writer = writer_for([Field { name: "c", type: :text }], 100, "a".repeat(2000))
+  expect writer.write([:missing]) fails Flaw { path: "", problem: :too_large(100) }
+  expect writer.line.is_empty()
 }

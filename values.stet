@@ -76,6 +76,7 @@ pub type Problem =
   | unknown_label
   | invalid_uuid
   | invalid_json(JsonProblem)
+  | would_be_missing  // A column's text is empty, and so is the marker for a missing column.
 
 pub data Mismatch<T> { expected: T, found: T }
 
@@ -101,6 +102,7 @@ Problem is Shown {
       :unknown_label => "the text isn't one of the enum's labels"
       :invalid_uuid => "a uuid has to be 32 hex digits, with no hyphens or grouped 8-4-4-4-12"
       :invalid_json(problem) => "{problem}"
+      :would_be_missing => "empty text would be read as missing, since missing_marker is empty"
     }
   }
 }

@@ -29,6 +29,7 @@ pub fn Writer.new(columns: [Field], options: Options = Options {}) -> Writer fai
   claim if succeeds {
     layout.describes_fields(result.chunker.row.columns, columns, options.rules)
       and identical(result.chunker.row.columns, layout.of_fields(columns, options.rules))
+      and result.chunker.row.marker.text == options.missing_marker
       and result.chunker.row.max_bytes == options.max_row_bytes
       and result.chunker.max_chunk_bytes == options.max_chunk_bytes
   }
@@ -56,7 +57,7 @@ pub fn Writer.add(edit self, values: [Value]) -> Chunk? fails Rejection {
 
   // The database reads back the values that were given.
   claim if succeeds {
-    row.reads_as(@chunker.row.columns, @chunker.row.line, values)
+    row.reads_as(@chunker.row.columns, @chunker.row.marker.text.bytes, @chunker.row.line, values)
   }
 
   // A rejected row leaves nothing behind.

@@ -1,9 +1,9 @@
 // Writes one row, and says how that went.
-import bulkload { Field, SetupError, Type, Value, Writer }
+import bulkload { Field, Options, SetupError, Type, Value, Writer }
 
 // The row's line with → for a tab, or else the path and the message of its rejection.
-pub fn row_outcome(columns: [Field], row: [Value]) -> Text {
-  load = bulkload.write(columns, [0], _ => copy row) catch e { panic("{e}") }
+pub fn row_outcome(columns: [Field], row: [Value], options: Options = Options {}) -> Text {
+  load = bulkload.write(columns, [0], _ => copy row, options) catch e { panic("{e}") }
   if load.rejections is [rejection] {
     expect load.chunks.is_empty()
     return "{rejection.path}: {rejection.problem}"

@@ -38,7 +38,7 @@ fn Place.has(self, problem: Problem) -> Bool {
     :reversed_range => is_wrong and @tree is :range(_)
     :out_of_range => is_wrong and @tree is :leaf(:int(_) | :date(_) | :timestamp(_)) | :range(_)
     :nul_in_text => @tree is :leaf(:text(text)) and text.has(0)
-    :too_large(_) => false
+    :too_large(_) | :would_be_missing => false
     :missing_required => is_wrong
       and @tree is :missing
       and @parent is not :range(_)
