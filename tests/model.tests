@@ -20,6 +20,11 @@ pub fn fits(declared: Type, tree: Tree) -> Bool {
   }
 }
 
+// With an empty marker, a column of empty text has no spelling of its own.
+pub fn is_accepted(columns: [Field], row: [Tree], marker: Str) -> Bool {
+  fits(:record(columns), :record(row)) and not (marker == "" and row.has(:leaf(:text(""))))
+}
+
 pub fn without_required(declared: Type) -> Type {
   if declared is :required(inner) { without_required(inner) } else { declared }
 }

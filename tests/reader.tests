@@ -20,7 +20,7 @@ pub type Leaf =
   | timestamp(Moment)
 
 // The types have to be plain, since a demand doesn't change how a value is read.
-pub fn read_rows(types: [Type], text: Str, rules: Rules) -> List<List<Tree>> {
+pub fn read_rows(types: [Type], text: Str, rules: Rules, marker: Str) -> List<List<Tree>> {
   expect not text.has('\r') and not text.has(0)
   lines = text.split('\n').list()
   expect lines.last() == ""
@@ -28,7 +28,7 @@ pub fn read_rows(types: [Type], text: Str, rules: Rules) -> List<List<Tree>> {
     fields = line.split('\t').list()
     expect fields.size == types.size
     List.filled_by(types.size, i => {
-      if fields[i] == `\N` {
+      if fields[i] == marker {
         Tree.missing
       } else {
         read_value(types[i], unescape(fields[i]), rules)
@@ -49,6 +49,12 @@ fn unescape(field: Str) -> Text {
           some('t') => '\t'
           some('n') => '\n'
           some('r') => '\r'
+          some(first) if first is '0'..='1' => {
+            rest = input[..2]
+            input = input[2..]
+            Char(u8("{first}{rest}".parse_digits(8) else panic("not octal, in {field}")))
+          }
+          some(other) if Int(other) >= 128 => other
           else => panic("an end marker, or some other stray escape, in {field}")
         }
       }

@@ -1,6 +1,6 @@
 import bulkload { Field, Options, Quoting, RangeQuoting, Rules, Type, Value, Writer, postgres }
 import random { Rng }
-import ./model { fits, plain, plain_field }
+import ./model { fits, is_accepted, plain, plain_field }
 import ./reader
 import ./samples
 
@@ -36,20 +36,20 @@ fn any_columns(edit rng: Rng) -> List<Field> {
   types.map(declared => Field { name: "column", type: declared })
 }
 
-fn expect_round_trip(edit rng: Rng, columns: [Field], rules: Rules) {
+fn expect_round_trip(edit rng: Rng, columns: [Field], rules: Rules, marker: Str = `\N`) {
   types = columns.map(column => column.type)
   rows = List.filled_by(12, _ => types.map(declared => samples.any_tree(edit rng, declared)))
-  options = Options { rules, max_chunk_bytes: rng.below(300) }
+  options = Options { rules, max_chunk_bytes: rng.below(300), missing_marker: marker }
   load = bulkload.write(columns, rows, row => row.map(samples.value_of), options)
 
   var good = List<Int>(), bad = List<Int>()
   for source, row in rows {
-    if fits(:record(columns), :record(row)) { good.push(source) } else { bad.push(source) }
+    if is_accepted(columns, row, marker) { good.push(source) } else { bad.push(source) }
   }
 
   expect load.rejections.map(rejection => rejection.source) == bad
   read_back = load.chunks.flat_map(chunk => {
-    reader.read_rows(types.map(plain), chunk.bytes.utf8() else panic("not UTF-8"), rules)
+    reader.read_rows(types.map(plain), chunk.bytes.utf8() else panic("not UTF-8"), rules, marker)
   })
 
   expect read_back == good.map(source => rows[source])
@@ -87,8 +87,33 @@ test "rows read back under any rules that are accepted" (seed: u32) {
   expect accepted == 4
 }
 
-fn line_of(columns: [Field], row: [Value], max_row_bytes: Size) -> List<u8> {
-  var writer = Writer.new(columns, Options { max_row_bytes }) catch e { panic("{e}") }
+test "rows read back under any marker" (seed: u32, is_unusual: Bool) {
+  var rng = random.new(seed)
+  for _ in 0..8 {
+    // A short value is the likeliest to be spelled like the marker.
+    short = List.filled_by(2, _ => Field { name: "short", type: samples.any_type(edit rng, 0) })
+    columns = if rng.below(4) == 0 { any_columns(edit rng) } else { short }
+    marker = samples.any_marker(edit rng)
+    expect_round_trip(edit rng, columns, if is_unusual { unusual } else { postgres }, marker)
+  }
+}
+
+test "text that's the marker reads back as text, whatever it starts with" {
+  first = Char(u8(each(1..256)))
+  if first is '\\' | '\t' | '\n' | '\r' { return }
+
+  marker = "{first}{each("", "7", "é")}"
+  row: List<Value> = [:text(marker), :missing]
+  line = line_of(List.filled(2, Field { name: "c", type: :text }), row, marker, 100)
+  expect reader.read_rows([:text, :text], line.utf8() else panic("not UTF-8"), postgres, marker)
+    == [[:leaf(:text(marker)), :missing]]
+}
+
+fn line_of(columns: [Field], row: [Value], missing_marker: Str, max_row_bytes: Size) -> List<u8> {
+  var writer = Writer.new(columns, Options { max_row_bytes, missing_marker }) catch e {
+    panic("{e}")
+  }
+
   _ = writer.add(row) catch rejection {
     _ = writer.abandon()
     fail rejection
@@ -100,15 +125,22 @@ fn line_of(columns: [Field], row: [Value], max_row_bytes: Size) -> List<u8> {
 test "a row is accepted at exactly the size limit, and rejected at any that's lower" (seed: u32) {
   var rng = random.new(seed)
   columns = any_columns(edit rng)
+  expect_exact_limit(edit rng, columns, `\N`)
+  marker = samples.any_marker(edit rng)
+  expect_exact_limit(edit rng, columns, marker)
+}
+
+fn expect_exact_limit(edit rng: Rng, columns: [Field], marker: Str) {
   for _ in 0..12 {
     trees = columns.map(column => samples.any_tree(edit rng, column.type))
-    if not fits(:record(columns), :record(trees)) { continue }
+    if not is_accepted(columns, trees, marker) { continue }
 
     row = trees.map(samples.value_of)
-    line = line_of(columns, row, 1 << 30)
-    expect line_of(columns, row, line.size) == line
+    line = line_of(columns, row, marker, 1 << 30)
+    expect line_of(columns, row, marker, line.size) == line
     for limit in [line.size - 1, rng.below(line.size)] {
-      expect line_of(columns, row, limit) fails rejection and rejection.problem == :too_large(limit)
+      expect line_of(columns, row, marker, limit) fails rejection
+        and rejection.problem == :too_large(limit)
     }
   }
 }

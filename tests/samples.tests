@@ -73,6 +73,13 @@ pub fn any_rules(edit rng: Rng) -> Rules {
   }
 }
 
+// The default, an empty marker, or one that the samples often spell.
+pub fn any_marker(edit rng: Rng) -> Text {
+  if rng.below(2) == 0 { return pick(edit rng, [`\N`, ""]) }
+  choices = pieces + ["0", "t", "f", "NaN", `{}`, "()", "(,)"]
+  pick(edit rng, choices.filter(text => text.find_in(ascii_set("\\\t\n\r")) is none))
+}
+
 fn any_quoting(edit rng: Rng) -> Quoting {
   quote = any_mark(edit rng)
   others: List<Text> = ["", " \t\n\r\u{b}\u{c}", "e-"]
