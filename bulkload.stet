@@ -8,6 +8,7 @@ pub module
 import ./chunker { Chunker }
 import ./collector { Collector }
 import ./conversions
+import ./copy_text
 import ./json_text
 import ./layout
 import ./line_map
@@ -65,6 +66,8 @@ pub fn write<Record: Any, E>(
   claim if succeeds {
     collector.is_load_of(result, wanted, options.max_chunk_bytes)
   }
+
+  claim if succeeds { copy_text.is_marker(marker) }
 
   var load = Collector.new(Chunker.new(columns, options))
   spec fresh = load.output

@@ -81,8 +81,10 @@ pub fn add_missing_field(edit out: List<u8>, marker: Marker) {
   out.extend(marker.text)
 }
 
-pub spec fn is_marker(text: [u8]) -> Bool {
-  text == ['\\', 'N'] or every byte in text { byte is not '\\' | '\t' | '\n' | '\r' | 0 }
+pub spec fn is_marker(text: [u8]) -> Bool { text == ['\\', 'N'] or is_word(text) }
+
+spec fn is_word(text: [u8]) -> Bool {
+  every byte in text { byte is not '\\' | '\t' | '\n' | '\r' | 0 }
 }
 
 // Empty text has nothing to escape, so it can't be told from an empty marker.
@@ -176,11 +178,27 @@ pub proof fn written_reads_back(marker: [u8], field: [u8]?, rest: [u8]) {
   require rest.size > 0, rest[0] is '\t' | '\n'
   claim next_field(marker, written(marker, field) + rest) == FieldReading { text: field, rest }
 
+  written_ends_nothing(marker, field)
+  has_no_line_break(written(marker, field))
   if field is some(text) {
-    field_reads_back(text, [])
-    field_ends_nothing(text)
-    has_no_line_break(escaped(text))
+    field_is_not_missing(marker, text)
+    text_reads_back(marker, text)
   }
+}
+
+proof fn text_reads_back(marker: [u8], text: [u8]) {
+  require is_marker(marker)
+  claim read_field(written(marker, text)) == text
+
+  field_reads_back(text, [])
+  if text == marker and is_word(marker) and text.size > 0 { word_is_read_as_it_is(text[1..]) }
+}
+
+proof fn word_is_read_as_it_is(text: [u8]) {
+  require is_word(text)
+  claim read_field(text) == text and stays_in_row(text)
+
+  if text.size > 0 { word_is_read_as_it_is(text[1..]) }
 }
 
 // Any text is read back exactly, whatever follows its field.
@@ -196,6 +214,22 @@ pub proof fn field_reads_back(text: [u8], rest: [u8]) {
 pub proof fn field_is_not_missing(marker: [u8], text: [u8]) {
   require is_marker(marker), can_write(marker, text)
   claim written(marker, text) != marker
+
+  field_reads_back(text, [])
+  if is_word(marker) { word_is_read_as_it_is(marker) }
+}
+
+// Neither a marker nor a text that's spelled like it ends its field, its row or the load.
+pub proof fn written_ends_nothing(marker: [u8], field: [u8]?) {
+  require is_marker(marker)
+  claim stays_in_row(written(marker, field))
+  claim not written(marker, field).has('\t')
+
+  if field is some(text) { field_ends_nothing(text) }
+  if is_word(marker) and marker.size > 0 {
+    word_is_read_as_it_is(marker)
+    word_is_read_as_it_is(marker[1..])
+  }
 }
 
 // No text ends its field, its row or the load.

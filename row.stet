@@ -80,12 +80,11 @@ fn add_field(edit line: List<u8>, marker: Marker, index: Size, field: [u8]?) {
     line.push('\t')
   }
 
+  proof copy_text.written_ends_nothing(marker.text.bytes, field)
+  proof copy_text.joining_stays_in_row(line, copy_text.written(marker.text.bytes, field))
   if field is some(text) {
-    proof copy_text.field_ends_nothing(text)
-    proof copy_text.joining_stays_in_row(line, copy_text.escaped(text))
     copy_text.add_field(edit line, marker, text)
   } else {
-    proof copy_text.joining_stays_in_row(line, ['\\', 'N'])
     copy_text.add_missing_field(edit line, marker)
   }
 }
