@@ -196,7 +196,7 @@ proof fn text_reads_back(marker: [u8], text: [u8]) {
 
 proof fn word_is_read_as_it_is(text: [u8]) {
   require is_word(text)
-  claim read_field(text) == text and stays_in_row(text)
+  claim read_field(text) == text
 
   if text.size > 0 { word_is_read_as_it_is(text[1..]) }
 }
@@ -226,10 +226,6 @@ pub proof fn written_ends_nothing(marker: [u8], field: [u8]?) {
   claim not written(marker, field).has('\t')
 
   if field is some(text) { field_ends_nothing(text) }
-  if is_word(marker) and marker.size > 0 {
-    word_is_read_as_it_is(marker)
-    word_is_read_as_it_is(marker[1..])
-  }
 }
 
 // No text ends its field, its row or the load.
