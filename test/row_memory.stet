@@ -6,7 +6,13 @@ import unix { Process }
 const limit = 1_000_000
 const allowed_growth = 10 * limit
 
-data Case { name: Text, types: List<Type>, row: List<Value>, rules: Rules = postgres }
+data Case {
+  name: Text,
+  types: List<Type>,
+  row: List<Value>,
+  rules: Rules = postgres,
+  missing_marker: Text = `\N`,
+}
 
 // Each column's text is half of the limit, so only their total is too long.
 fn wide_row() -> Case {
@@ -40,11 +46,13 @@ fn peak_memory() -> Int {
 
 fn main() {
   long = `\`.repeat(50 * limit)
+  long_marker = "N".repeat(50 * limit)
   json = "[" + "[],".repeat(limit / 4) + "0]"
   var cases: List<Case> = [
     dense_json(json, long),
     wide_row(),
     missing_elements(),
+    Case { name: "a long marker", types: [:text], row: [:missing], missing_marker: long_marker },
     Case { name: "a long text", types: [:text], row: [:text(long)] },
     Case { name: "long bytes", types: [:bytes], row: [:bytes(long.bytes)] },
     Case { name: "a long element", types: [:array(:text)], row: [:array([:text(long)])] },
@@ -58,7 +66,12 @@ fn main() {
   var writers = List<Writer>()
   for case in cases {
     columns = case.types.map(declared => Field { name: "column", type: declared })
-    options = Options { rules: case.rules, max_row_bytes: limit }
+    options = Options {
+      rules: case.rules,
+      max_row_bytes: limit,
+      missing_marker: case.missing_marker,
+    }
+
     writers.push(Writer.new(columns, options) catch e { panic("{case.name}: {e}") })
   }
 
