@@ -120,7 +120,8 @@ rows (1.4 GB) this way in 16 seconds and 2 MB of memory, counting the time to ma
 
 A row is rejected for a value of the wrong type, a wrong number of fields, a ragged array, an array
 of empty arrays, a number or date outside its type, a NUL in text, a range bound that's `:missing`,
-bounds in the wrong order, its size, or a demand that it doesn't meet.
+bounds in the wrong order, its size, a demand that it doesn't meet, or a column of empty text when
+`missing_marker` is empty.
 
 ## Demands
 Six more types say what your table would refuse or alter. They can stand wherever a type can, at any
@@ -203,21 +204,60 @@ message to your record. The package doesn't check:
 | `max_chunk_bytes` | 1 MiB | A row that's longer gets a chunk of its own. |
 | `max_row_bytes` | 10^9 | A longer row is rejected. Each level of nesting can double a value's size. However wide or deep a row is, its buffers hold at most six times this limit, plus about 500 bytes. |
 | `rules` | `postgres` | The `Quoting` of arrays, records and ranges: brackets, separator, quote, escape, the word for a missing element, and other characters that need quotes. |
+| `missing_marker` | `\N` | What's written for a missing column. See below. |
 
 To change a rule, write `Rules { ..postgres, array: Quoting { ..postgres.array, separator: '|' } }`.
 Rules that would be ambiguous fail with a `SetupError` before any row is written. Nothing checks that
 they're your database's rules. For example, `also_quoted` holds the white space, so add to it and
 don't replace it, or PostgreSQL will read the element `" NULL"` as missing.
 
+### The marker for a missing column
+Set `missing_marker` to the `NULL` of your `COPY` command. Nothing checks that they match.
+
+| Your command | Your options |
+|-|-|
+| `COPY people FROM STDIN (ENCODING 'UTF8')` | none, or ``Options { missing_marker: `\N` }`` |
+| `COPY people FROM STDIN (ENCODING 'UTF8', NULL 'NULL')` | `Options { missing_marker: "NULL" }` |
+| `COPY people FROM STDIN (ENCODING 'UTF8', NULL '')` | `Options { missing_marker: "" }` |
+
+```stet
+// COPY people FROM STDIN (ENCODING 'UTF8', NULL 'NULL')
+import local/bulkload { Field, Options, value }
+
+const columns: List<Field> = [Field { name: "name", type: :text }]
+
+fn main() {
+  names: List<Text?> = ["Ann", none, "NULL"]
+  load = bulkload.write(columns, names, name => [value(name)], Options { missing_marker: "NULL" })
+  for rejection in load.rejections { Log.line("{rejection}") }
+
+  // Prints the lines Ann, NULL and \116ULL. The database reads the last as the word NULL.
+  for chunk in load.chunks { Stdout.write(chunk.bytes) }
+}
+```
+
+- Any marker but `\N` is refused with `:invalid_missing_marker`, before any row is written, if it has
+  a backslash, a tab, a line feed, a carriage return or a NUL.
+- It's written as you gave it, and counts toward the limits on a row and a chunk. It's only for whole
+  columns: inside an array, a record or a range, `rules` says what's written.
+- A column of any type whose text is just the marker has its first character escaped, so that it
+  isn't read as missing. That adds at most three bytes, which count too.
+- **With the empty marker, a row is rejected if a column is empty text,** as `:would_be_missing`.
+  `NULL ''` leaves no way to write that. If you want it loaded as missing, pass `:missing`. Empty text
+  inside a container is quoted as usual.
+
 ## What's proved
-These hold for any columns and any quoting rules that are accepted.
-- A row is accepted exactly if its values fit the columns and its line is within `max_row_bytes`. So
-  a mistyped field or a ragged array is always rejected, at any depth, and a row that fits never is.
+These hold for any columns, quoting rules and marker that are accepted.
+- A row is accepted exactly if its values fit the columns, its line is within `max_row_bytes`, and it
+  has no column of empty text when the marker is empty. So a mistyped field or a ragged array is
+  always rejected, at any depth.
 - To fit, a value has to meet each demand on it, at any depth: it's there if it's required, its text
   or its digits are within their limits, or it's one of the labels, a uuid or JSON. Bounds that are
   labels or uuids have to be in order.
 - A row that's accepted has the same line, byte for byte, as it would with the plain types.
-- Columns with a limit or labels that have to be refused never get past the setup.
+- Columns with a limit or labels that have to be refused never get past the setup, and nor does a
+  marker that has to be.
+- Each missing column of an accepted row is written as your marker, and no other column is.
 - An accepted row reads back as the values that were given: the same arrays, records and bounds,
   with each scalar's text unchanged. A value is read as missing only if it was, so a missing value,
   an empty string and the word NULL stay apart at every depth.
@@ -238,14 +278,14 @@ These hold for any columns and any quoting rules that are accepted.
 ### Where the proofs stop
 - "Reads back" is against a description of a reader, in reading.stet, row.stet, quoting.stet and
   copy_text.stet, and not against PostgreSQL. That reader takes the bytes as they're written, and
-  follows the rules that you give. It stops at a scalar's text, and doesn't parse that.
+  follows the rules and the marker that you give. It stops at a scalar's text, and doesn't parse that.
 - "Fit" is defined in nesting.stet, scalars.stet, ranges.stet, demands.stet, uuids.stet and
   json_grammar.stet, and not by PostgreSQL. scalars.stet also defines each scalar's text, but for a
   float, a date or a timestamp, that's whatever Stet's library prints.
 - The claim on `write` is for a `values_of` that has no effects. Its loop is proved here for the
   demo's records. The rest of its work, in collector.stet, is proved for any rows.
 - The limit on buffers counts their bytes after each value and row. It leaves out their spare
-  capacity, your own values, the chunks, the line maps, the rejections, and the list of up to 1,000
+  capacity, your own values and options, the chunks, the line maps, the rejections, and the list of up to 1,000
   open brackets in a JSON value.
 - The proofs are about calls that return or fail. Indexes and arithmetic that aren't proved safe are
   checked at run time, and so is the stack, whose depth follows that of your column types.
@@ -253,19 +293,21 @@ These hold for any columns and any quoting rules that are accepted.
 ## What's only tested
 - That the `postgres` rules are the ones that PostgreSQL's manual gives.
 - That a scalar's text parses to the same value, and that chunks are UTF-8 with no NUL. Generated
-  rows, with every type of scalar and under generated quoting rules, are compared with an independent
-  reader and a separate statement of what fits.
+  rows, with every type of scalar and under generated quoting rules and markers, are compared with an
+  independent reader and a separate statement of what fits.
 - That the proofs' JSON and uuids are what another parser takes them to be. Generated texts are
   compared with Stet's own parsers.
-- A rejection's path, problem and message, which `SetupError` you get, that sound rules and types get
-  none, that `write` fills its chunks as a `Writer` does, and the conversions by `value` and `decimal`.
+- A rejection's path, problem and message, which `SetupError` you get, that sound rules, types and
+  markers get none, that the default marker is `\N`, that `write` fills its chunks as a `Writer` does,
+  and the conversions by `value` and `decimal`.
 - That `stet check` refuses a caller who doesn't end a `Writer`, or uses it afterwards. That's the
   language's rule for its type, and test/callers.stet tries it on the streaming example above.
 - The real memory that it takes to reject a row. test/row_memory.stet allows ten times the limit, for
-  wide rows, long values, long arrays and JSON.
+  wide rows, long values, long arrays, JSON and a long marker.
 
 The tests need no database. As a one-time check, some 23,000 generated rows of 900 random types were
 tried on PostgreSQL 15. Each row that loaded matched the same value built in SQL, and each that the
 package rejected was refused there too. The only others were ranges whose bounds were text or
-containers, in the wrong order. That was before the demands were added, and they haven't been tried
-on a database.
+containers, in the wrong order. That was before the demands and `missing_marker` were added, and those
+haven't been tried on a database. The escapes for text that's spelled like the marker follow the
+format as PostgreSQL documents it.

@@ -118,7 +118,22 @@ fn check_demands(project: Path) {
   }
 }
 
+fn check_marker(project: Path) {
+  expect_success(exec.run("stet new . tool empty", Start { folder: project }))
+  add_package(project)
+  io.save("{project}/src/main.stet", between(io.read_text("README.md"), "// COPY people", "```"))
+  expect_success(exec.run("stet build src/main.stet --dev -o people", Start { folder: project }))
+
+  program: Path = "{project}/people"
+  run = exec.run("{program}")
+  expect_success(run)
+  if run.unchecked_output != "Ann\nNULL\n\\116ULL\n".bytes {
+    panic("the example printed {run.unchecked_output.utf8_lossy()}")
+  }
+}
+
 fn main() {
+  io.with_temp_folder(check_marker)
   io.with_temp_folder(check_demands)
   io.with_temp_folder(check_streaming)
   io.with_temp_folder(check_waiting_page)
