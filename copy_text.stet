@@ -2,6 +2,8 @@
 // backslash starts an escape. A database also takes `\.` for the end of the load, and a marker,
 // usually `\N`, for a missing value. It looks for the marker before it undoes the escapes.
 
+import ./values { Problem }
+
 const special = ascii_set("\\\t\n\r")
 
 pub const default_marker: Text = `\N`
@@ -21,12 +23,13 @@ pub fn Marker.new(text: Str) -> Marker? {
 }
 
 // Appends a field that has a value.
-pub fn add_field(edit out: List<u8>, marker: Marker, text: [u8]) {
-  proved require can_write(marker.text.bytes, text)
-  claim out == old out + written(marker.text.bytes, text)
+pub fn add_field(edit out: List<u8>, marker: Marker, text: [u8]) fails Problem {
+  claim succeeds == can_write(marker.text.bytes, text)
+  claim out == old out + if succeeds { written(marker.text.bytes, text) } else { [] }
 
   // The usual escapes already set a text apart from the default marker.
   if not marker.is_default and text == marker.text.bytes {
+    if text.is_empty() { fail :would_be_missing }
     add_disguised(edit out, text)
   } else {
     add_escaped(edit out, text)

@@ -32,6 +32,8 @@ test field_beside {
   "", "a\tb"        => `a\tb`
 }
 
+expect field_beside("", "") fails :would_be_missing
+
 test "a missing field is a backslash and an N" {
   var out = List<u8>()
   add_missing_field(edit out, marker_of(default_marker))

@@ -52,11 +52,9 @@ pub fn RowWriter.write(edit self, values: [Value]) fails Flaw {
     } else {
       encoder.check_size(@line.size + encoder.least_size(column.layout, value), @max_bytes)
       @encoder.encode(column.layout, value) catch flaw { fail flaw.inside(column.name) }
-      if @marker.text.is_empty() and @encoder.text.is_empty() {
-        fail Flaw { path: column.name, problem: :would_be_missing }
+      add_field(edit @line, @marker, index, @encoder.text[..]) catch flaw {
+        fail flaw.inside(column.name)
       }
-
-      add_field(edit @line, @marker, index, @encoder.text[..])
     }
 
     // Each column may be within the limit, while all of them together are many times over it.
@@ -67,13 +65,13 @@ pub fn RowWriter.write(edit self, values: [Value]) fails Flaw {
   encoder.check_size(@line.size, @max_bytes)
 }
 
-fn add_field(edit line: List<u8>, marker: Marker, index: Size, field: [u8]?) {
-  proved require has_fields(line, index), copy_text.can_write(marker.text.bytes, field)
-  claim has_fields(line, index + 1)
+fn add_field(edit line: List<u8>, marker: Marker, index: Size, field: [u8]?) fails Flaw {
+  proved require has_fields(line, index)
+  spec written = copy_text.written(marker.text.bytes, field)
+  claim succeeds == copy_text.can_write(marker.text.bytes, field)
+  claim if succeeds { has_fields(line, index + 1) }
   claim line
-    == old line
-      + nesting.separator_before(index, '\t')
-      + copy_text.written(marker.text.bytes, field)
+    == old line + nesting.separator_before(index, '\t') + if succeeds { written } else { [] }
 
   if index > 0 {
     proof copy_text.joining_stays_in_row(line, ['\t'])
@@ -81,9 +79,9 @@ fn add_field(edit line: List<u8>, marker: Marker, index: Size, field: [u8]?) {
   }
 
   proof copy_text.written_ends_nothing(marker.text.bytes, field)
-  proof copy_text.joining_stays_in_row(line, copy_text.written(marker.text.bytes, field))
+  proof copy_text.joining_stays_in_row(line, written)
   if field is some(text) {
-    copy_text.add_field(edit line, marker, text)
+    copy_text.add_field(edit line, marker, text) catch problem { fail Flaw { problem } }
   } else {
     copy_text.add_missing_field(edit line, marker)
   }
