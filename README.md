@@ -247,48 +247,58 @@ fn main() {
   inside a container is quoted as usual.
 
 ## What's proved
-These hold for any columns, quoting rules and marker that are accepted.
+These hold for any columns, quoting rules and marker that the setup accepts.
+
+Which rows are accepted:
 - A row is accepted exactly if its values fit the columns, its line is within `max_row_bytes`, and it
   has no column of empty text when the marker is empty. So a mistyped field or a ragged array is
   always rejected, at any depth.
-- To fit, a value has to meet each demand on it, at any depth: it's there if it's required, its text
-  or its digits are within their limits, or it's one of the labels, a uuid or JSON. Bounds that are
-  labels or uuids have to be in order.
-- A row that's accepted has the same line, byte for byte, as it would with the plain types.
-- Columns with a limit or labels that have to be refused never get past the setup, and nor does a
-  marker that has to be.
-- Each missing column of an accepted row is written as your marker, and no other column is.
-- An accepted row reads back as the values that were given: the same arrays, records and bounds,
-  with each scalar's text unchanged. A value is read as missing only if it was, so a missing value,
-  an empty string and the word NULL stay apart at every depth.
-- An accepted row is exactly one line, with one field for each column. No value can end its field,
-  its row or the load.
-- When a `Writer` rejects a row, its output and line maps stay as they were, and the rejection has
-  that record's position. When it accepts one, it adds that whole line after the earlier ones, and
-  both maps lead from the line to its record. It starts a new chunk only if the line doesn't fit.
-- Once a `Writer` is finished, `add`, `flush` and `finish` have returned each accepted row in exactly
-  one chunk, in order. If it's abandoned, that holds for all but the last `discarded_rows`, which were
-  never returned. Both endings return the line map unchanged, and `finish` counts every record.
-- `write`'s chunks hold the lines of the accepted records, once each and in order, and nothing else.
-  Both maps lead from each line to its record, and each other record has exactly one rejection. No
-  chunk is empty, or over `max_chunk_bytes` unless it's a single row.
+- To fit, a value has to meet each demand on it, at any depth. A range of enum labels or uuids also
+  has to have its bounds in order.
+- The setup fails if a text limit, a numeric's digits, an enum's labels or the marker breaks the rules
+  given above.
+
+What's written:
+- An accepted row reads back as the values that you gave: the same arrays, records and bounds, with
+  each scalar's text unchanged. A missing value, an empty string and the word NULL stay apart at
+  every depth.
+- An accepted row is exactly one line, with one field for each column. Nothing in a value is read as
+  the end of its field, its row or the load.
+- Each missing column is written as your marker, and no other column is.
+- Demands don't change an accepted row's line, by even a byte.
 - The buffers that a row is written in hold at most six times `max_row_bytes`, plus 503 bytes,
   whether it's accepted or not.
 
+What you get back:
+- `write`'s chunks hold the lines of the accepted records, once each and in order, and nothing else.
+  Each other record has exactly one rejection. No chunk is empty, or over `max_chunk_bytes` unless
+  it's a single row.
+- A `Writer` that's finished has returned each accepted row in exactly one chunk, in order. One that's
+  abandoned has returned all but the last `discarded_rows`. It starts a new chunk only when the next
+  row doesn't fit, or you call `flush`.
+- A rejected row leaves nothing in the chunks or the line maps, and its rejection has its record's
+  position.
+- Each line leads back to its record, in its chunk's map and in the whole load's. That's still so
+  after a `Writer` has ended, and `finish` counts every record.
+
 ### Where the proofs stop
-- "Reads back" is against a description of a reader, in reading.stet, row.stet, quoting.stet and
-  copy_text.stet, and not against PostgreSQL. That reader takes the bytes as they're written, and
-  follows the rules and the marker that you give. It stops at a scalar's text, and doesn't parse that.
-- "Fit" is defined in nesting.stet, scalars.stet, ranges.stet, demands.stet, uuids.stet and
-  json_grammar.stet, and not by PostgreSQL. scalars.stet also defines each scalar's text, but for a
-  float, a date or a timestamp, that's whatever Stet's library prints.
-- The claim on `write` is for a `values_of` that has no effects. Its loop is proved here for the
-  demo's records. The rest of its work, in collector.stet, is proved for any rows.
-- The limit on buffers counts their bytes after each value and row. It leaves out their spare
-  capacity, your own values and options, the chunks, the line maps, the rejections, and the list of up to 1,000
-  open brackets in a JSON value.
-- The proofs are about calls that return or fail. Indexes and arithmetic that aren't proved safe are
-  checked at run time, and so is the stack, whose depth follows that of your column types.
+- **They're about a model of the database, and not PostgreSQL itself.** The model reads with the
+  quoting rules and the marker that you give, and converts no encoding. So if those don't match your
+  database and your `COPY` command, a value can be misread with no error. The model stops at a
+  scalar's text, and doesn't parse it. It's in reading.stet, row.stet, quoting.stet and copy_text.stet.
+- **An accepted row can still fail the whole `COPY`.** See "What the database can still refuse". What
+  fits is this package's own definition, in nesting.stet, scalars.stet, ranges.stet, demands.stet,
+  uuids.stet and json_grammar.stet.
+- **They cover returning a chunk, and not sending it.** If you call `finish` and never look at
+  `last_chunk`, its rows can be lost with no warning, though `lines` still counts them.
+- The text of a float, a date or a timestamp is whatever Stet's library prints.
+- `write`'s loop over your records is proved only for the demo's record type and `values_of`, which
+  has no effects. What it does with each row's values is proved for any rows.
+- The limit on buffers counts the bytes in use after each value and row. It leaves out their spare
+  capacity, your own values and options, the chunks, the line maps, the rejections, and the list of up
+  to 1,000 open brackets in a JSON value.
+- It isn't proved that a call never panics. Indexes and arithmetic that aren't proved safe are checked
+  at run time, and so is the stack, whose depth follows that of your column types.
 
 ## What's only tested
 - That the `postgres` rules are the ones that PostgreSQL's manual gives.
