@@ -40,3 +40,38 @@ README.md or NOTES.md names each of these. The first three can lose or change da
 The owner has already settled three more, and they behave as README.md says. Each is accepted, and
 would fail the whole `COPY`: the text range `[z,a]`, an array of 134,217,728 booleans, and, for
 `jsonb`, an array of 16,777,217 zeros.
+
+## 2027-01-09, at f7e758d
+**No bug was found.** This review looked where the one above didn't, and its five gaps still stand.
+
+### What was tried
+Again, none of it ran on PostgreSQL.
+- 40 wrong ways to end or use a `Writer`, such as overwriting it, taking it apart, or losing it in a
+  list, a map, a task or a failure. `stet check` refused each. It allows `_ = writer.add(…)`, which
+  drops a full chunk, as in gap 1 above.
+- Eight tasks that shared one `Writer`. No row was lost, and each line led back to its record.
+- `value` and `decimal` on optionals, ranged types and extreme amounts, and a `values_of` that fails,
+  keeps a count or calls `write` itself.
+- About 40 cases checked by hand: other quoting rules (marks such as a tab, a line feed, a backslash
+  or a digit), a type's own separator, byte order marks, the paths of deep rejections, setup errors.
+- 14 large loads, such as ranges over 100,000 labels, a record of 100,000 fields, six dimensions and
+  a flush after every row. Development, optimized, release, JavaScript and Wasm builds gave the same
+  answers, and time followed size. The project's 110 tests pass as JavaScript and as Wasm too.
+- README.md's examples and the demo, also with a full disk, where each exits with an error.
+
+### Gaps for the owner to decide
+None of these three loses or changes data without an error.
+1. **As Wasm, the default `max_row_bytes` is too high to protect the program.** Put the text `a b` in
+   records nested 29 deep, or 300 million backslashes in an array. Natively that row is rejected as
+   too large, but as Wasm the program stops with "ran out of memory". With a limit of 500,000,000, a
+   record 40 deep is rejected there too. It takes a line of around a gigabyte, so I didn't count it
+   as a bug. Should the default be lower, or README.md say to lower it?
+2. **`values_of` can't return text that it makes.** `post => [value(json.encode(post))]` doesn't
+   compile (`borrow-escapes`), and nor does `id => [value("row {id}")]`. So to fill a JSON column, a
+   caller of `write` has to make all the text first, or use a `Writer`. README.md doesn't say so.
+3. **`also_quoted` only takes ASCII, which nothing tells the caller.** Adding a no-break space to the
+   array's set fails with "the quoting rules for arrays are ambiguous", though more quotes can't make
+   them so. Should it be accepted, or have an error of its own?
+
+A column type nested 3,000 deep works natively, and runs out of stack as JavaScript or Wasm. README.md
+names that limit, and no real table comes near it.
