@@ -1,10 +1,7 @@
 # Notes
 
 ## Open questions about the spec
-- What should become of empty text in a column, when the marker is empty? The ticket doesn't say.
-  `COPY … NULL ''` reads an empty field as missing, and the format has no other way to write empty
-  text. Rule 2 forbids that mix-up, so the row is rejected, as `:would_be_missing`. A caller who wants
-  it loaded as missing can pass `:missing`.
+None.
 
 ## Rules that must always hold
 1. What the database reads is what I wrote, however deeply it's nested.
