@@ -86,13 +86,35 @@ fn slips(example: Str) -> List<Slip> {
   ]
 }
 
+// Each of these ends the Writer properly, but overlooks a chunk.
+fn dropped_chunks(example: Str) -> List<Slip> {
+  ending = between(example, "  Finished \{", "}\n\n")
+  adding = between(example, "full = writer.add", "\n  }\n")
+  taking_apart = between(example, "Finished \{", "  Log.line")
+  reading_counts = """
+      finished = writer.finish()
+      Log.line("sent \{finished.lines.line_count} of \{finished.record_count} posts")
+
+    """
+
+  edits: List<(Text, Text)> = [
+    (ending, reading_counts),
+    (ending, "  _ = writer.finish()\n"),
+    (taking_apart, "Finished \{ lines, record_count, .. } = writer.finish()\n"),
+    (adding, "_ = writer.add(post_values(post)) catch _ \{ continue }"),
+    (ending, "  _ = writer.flush()\n" + ending),
+  ]
+
+  edits.map(((from, to)) => Slip { from, to, report: "error: not-finished" })
+}
+
 fn check_streaming(project: Path) {
   expect_success(exec.run("stet new . tool empty", Start { folder: project }))
   add_package(project)
   example = between(io.read_text("README.md"), "import io", "```")
   run_example(project, example)
 
-  for slip in slips(example) {
+  for slip in slips(example) + dropped_chunks(example) {
     io.save("{project}/src/main.stet", example.replace(slip.from, slip.to))
     checked = exec.run("stet check", Start { folder: project })
     if not checked.error.contains(slip.report) {
