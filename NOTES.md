@@ -14,7 +14,8 @@ None.
    has ended.
 7. Writing or rejecting a row takes at most a few times `max_row_bytes` in memory.
 8. A program is refused when it's checked unless it finishes or abandons each `Writer`, on every
-   path, and doesn't use it afterwards. A caller of `write` has nothing to end.
+   path, and doesn't use it afterwards. It also has to take each chunk from adding, flushing or
+   finishing, so that no row goes missing by an oversight. A caller of `write` has nothing to end.
 9. The database never refuses, cuts or rounds an accepted value over a demand that I declared, however
    deep the value lies. The demands are required, limited text, limited numeric, enum, uuid and JSON.
 10. A demand only decides whether a row is accepted. An accepted row is written byte for byte as it

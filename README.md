@@ -47,8 +47,9 @@ own, use `chunk.lines`. Lines count from 1, and records from 0, with the rejecte
 
 ## Streaming
 For more rows than fit in memory, use a `Writer`, which holds one chunk at a time. You have to end it
-on every path, by `finish` or `abandon`, and can't use it afterwards. Otherwise `stet check` refuses
-your program.
+on every path, by `finish` or `abandon`, and can't use it afterwards. Each chunk comes in a
+`Handover`, and you have to call `take_chunk` on each of those, which gives the chunk or none.
+Otherwise `stet check` refuses your program.
 
 ```stet
 import io
@@ -66,12 +67,12 @@ fn post_values(post: Post) -> List<Value> { [value(post.id), value(post.tags)] }
 fn print_posts(posts: [Post]) {
   var writer = Writer.new(columns)
   for post in posts {
-    full = writer.add(post_values(post)) catch rejection {
+    added = writer.add(post_values(post)) catch rejection {
       Log.line("{rejection}")
       continue
     }
 
-    if full is some(chunk) {
+    if added.take_chunk() is some(chunk) {
       io.write_stdout(chunk.bytes) catch e {
         abandoned = writer.abandon()
         Log.line("couldn't send a chunk, and threw away {abandoned.discarded_rows} more row(s)")
@@ -81,7 +82,7 @@ fn print_posts(posts: [Post]) {
   }
 
   Finished { last_chunk, lines, record_count } = writer.finish()
-  if last_chunk is some(chunk) { io.write_stdout(chunk.bytes) }
+  if last_chunk.take_chunk() is some(chunk) { io.write_stdout(chunk.bytes) }
   Log.line("sent {lines.line_count} of {record_count} posts")
 }
 
@@ -90,14 +91,17 @@ fn main() { print_posts(List.filled_by(100_000, id => Post { id, tags: ["a", "b 
 
 | Call | When | It returns |
 |-|-|-|
-| `finish` | after the last record | `last_chunk`, or none if no rows were waiting; the whole load's `lines`; and `record_count`, which includes the rejected records |
+| `add` | for each record | a `Handover` of the chunk that had no room for this row, or of none |
+| `finish` | after the last record | `last_chunk`, a `Handover` of the rows that were waiting, or of none; the whole load's `lines`; and `record_count`, which includes the rejected records |
 | `abandon` | when the load has failed | `discarded_rows`, the number of waiting rows that it threw away; and `lines` as it stood, with those rows as its last lines |
-| `flush` | to get the waiting rows early | their chunk, or none. It doesn't end the `Writer`. |
+| `flush` | to get the waiting rows early | a `Handover` of their chunk, or of none. It doesn't end the `Writer`. |
 
-Once a chunk is returned, sending it is up to you, and `discarded_rows` doesn't count it. Take
-`Finished` apart as above, and `stet check` warns you if `last_chunk` goes unused. A panic skips both
-endings, so the waiting rows are lost. A web page can't hold a `Writer` across an `await`, but it can
-use `write`.
+**The check stops at `take_chunk`.** What that returns is an ordinary value, and sending it is up to
+you. So `_ = added.take_chunk()` passes, and throws the rows away. `discarded_rows` counts no chunk
+that's been handed over, whether or not you've taken it yet.
+
+A panic skips both endings, so the waiting rows are lost, and so are those in a `Handover`. A web page
+can't hold a `Writer` or a `Handover` across an `await`, but it can use `write`.
 
 Until it ends, `writer.lines` maps the whole load so far. test/large_load.stet wrote 10 million nested
 rows (1.4 GB) this way in 16 seconds and 2 MB of memory, counting the time to make and check them.
@@ -289,8 +293,8 @@ What you get back:
 - **An accepted row can still fail the whole `COPY`.** See "What the database can still refuse". What
   fits is this package's own definition, in nesting.stet, scalars.stet, ranges.stet, demands.stet,
   uuids.stet and json_grammar.stet.
-- **They cover returning a chunk, and not sending it.** If you call `finish` and never look at
-  `last_chunk`, its rows can be lost with no warning, though `lines` still counts them.
+- **They cover returning a chunk, and not sending it.** If you take a chunk and don't send it, its
+  rows are lost, though `lines` still counts them.
 - The text of a float, a date or a timestamp is whatever Stet's library prints.
 - `write`'s loop over your records is proved only for the demo's record type and `values_of`, which
   has no effects. What it does with each row's values is proved for any rows.
@@ -310,8 +314,9 @@ What you get back:
 - A rejection's path, problem and message, which `SetupError` you get, that sound rules, types and
   markers get none, that the default marker is `\N`, that `write` fills its chunks as a `Writer` does,
   and the conversions by `value` and `decimal`.
-- That `stet check` refuses a caller who doesn't end a `Writer`, or uses it afterwards. That's the
-  language's rule for its type, and test/callers.stet tries it on the streaming example above.
+- That `stet check` refuses a caller who doesn't end a `Writer`, uses it afterwards, or doesn't take a
+  chunk. That's the language's rule for those types. test/callers.stet tries it on the streaming
+  example above, and test/dropped_chunks.stet on each call that returns a chunk.
 - The real memory that it takes to reject a row. test/row_memory.stet allows ten times the limit, for
   wide rows, long values, long arrays, JSON and a long marker.
 

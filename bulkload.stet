@@ -36,6 +36,7 @@ pub const postgres: Rules = layout.postgres
 // What comes back.
 pub type Load = collector.Load
 pub type Writer = writer.Writer
+pub type Handover = writer.Handover
 pub type Finished = writer.Finished
 pub type Abandoned = writer.Abandoned
 pub type Chunk = chunker.Chunk

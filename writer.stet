@@ -19,8 +19,19 @@ pub unique type Writer {
   claim @handed_over + @chunker.pending.lines.sources() == @lines.sources()
   claim every method { @chunker.has_setup_of(old @chunker) }
 
-// `last_chunk` is none if no rows were waiting. `record_count` includes the rejected records.
-pub data Finished { last_chunk: Chunk?, lines: LineMap, record_count: Size }
+// A chunk, if there was one to return. It can't be dropped, so its rows can't be overlooked.
+pub unique type Handover { chunk: Chunk? } must finish
+
+// From here on, sending the chunk is up to the caller.
+pub fn Handover.take_chunk(take self) -> Chunk? {
+  claim identical(result, @chunk)
+
+  Handover { chunk } = take self
+  chunk
+}
+
+// `last_chunk` holds none if no rows were waiting. `record_count` includes the rejected records.
+pub data Finished { last_chunk: Handover, lines: LineMap, record_count: Size }
 
 // The rows that were thrown away are the last `discarded_rows` of `lines`.
 pub data Abandoned { discarded_rows: Size, lines: LineMap }
@@ -43,9 +54,9 @@ pub fn Writer.new(columns: [Field], options: Options = Options {}) -> Writer fai
   Writer { chunker: Chunker.new(columns, options) }
 }
 
-// Adds the next record's row. If the current chunk has no room for it, that chunk is returned, and
-// the row starts a new one. After a rejection, the writer is ready for the next record.
-pub fn Writer.add(edit self, values: [Value]) -> Chunk? fails Rejection {
+// Adds the next record's row. If the current chunk has no room for it, that chunk is handed over,
+// and the row starts a new one. After a rejection, the writer is ready for the next record.
+pub fn Writer.add(edit self, values: [Value]) -> Handover fails Rejection {
   claim @record_count == old @record_count + 1
 
   // A row is accepted exactly if it fits and isn't too long, and its line is that of its values.
@@ -68,7 +79,7 @@ pub fn Writer.add(edit self, values: [Value]) -> Chunk? fails Rejection {
   // An accepted one adds exactly one row to the output, and loses none of the earlier ones.
   claim if succeeds { row.is_row(@chunker.row.line, @chunker.row.columns.size) }
   claim if succeeds {
-    if result is some(full) {
+    if result.chunk is some(full) {
       identical(full, old @chunker.pending) and @chunker.pending.bytes == @chunker.row.line
     } else {
       @chunker.pending.bytes == old @chunker.pending.bytes + @chunker.row.line
@@ -78,13 +89,14 @@ pub fn Writer.add(edit self, values: [Value]) -> Chunk? fails Rejection {
   // A chunk is returned just when it has rows, and no room for this one.
   spec used = old @chunker.pending.bytes.size
   claim if succeeds {
-    (result is not none) == (used > 0 and used + @chunker.row.line.size > @chunker.max_chunk_bytes)
+    (result.chunk is not none)
+      == (used > 0 and used + @chunker.row.line.size > @chunker.max_chunk_bytes)
   }
 
   // Both maps lead from the new line to this record, and from the other lines where they did.
   claim if succeeds { adds_line(old @lines, @lines, old @record_count) }
   claim if succeeds {
-    if result is none {
+    if result.chunk is none {
       adds_line(old @chunker.pending.lines, @chunker.pending.lines, old @record_count)
     } else {
       @chunker.pending.lines.line_count == 1
@@ -92,46 +104,46 @@ pub fn Writer.add(edit self, values: [Value]) -> Chunk? fails Rejection {
     }
   }
 
-  claim @handed_over == old @handed_over + if succeeds { sources_in(result) } else { [] }
+  claim @handed_over == old @handed_over + if succeeds { sources_in(result.chunk) } else { [] }
 
   source = @record_count
   @record_count += 1
   full = @chunker.add(source, values)
   @lines.add_line(source)
   @handed_over = proof_only(@handed_over + sources_in(full))
-  full
+  Handover { chunk: full }
 }
 
-// Returns the rows that aren't in a chunk yet, if there are any. It doesn't end the writer.
-pub fn Writer.flush(edit self) -> Chunk? {
-  claim if result is some(chunk) {
+// Hands over the rows that aren't in a chunk yet, if there are any. It doesn't end the writer.
+pub fn Writer.flush(edit self) -> Handover {
+  claim if result.chunk is some(chunk) {
     identical(chunk, old @chunker.pending)
   } else {
     old @chunker.pending.bytes.size == 0
   }
 
-  claim if result is some(chunk) { chunk.lines.line_count >= 1 }
+  claim if result.chunk is some(chunk) { chunk.lines.line_count >= 1 }
   claim @chunker.pending.bytes.size == 0
   claim identical(@lines, old @lines) and @record_count == old @record_count
-  claim @handed_over == old @handed_over + sources_in(result)
+  claim @handed_over == old @handed_over + sources_in(result.chunk)
 
   waiting = @chunker.flush()
   @handed_over = proof_only(@handed_over + sources_in(waiting))
-  waiting
+  Handover { chunk: waiting }
 }
 
-// Ends a load after its last record. The caller still has to send the last chunk.
+// Ends a load after its last record. The caller still has to take and send the last chunk.
 pub fn Writer.finish(take self) -> Finished {
   claim if @chunker.pending.bytes.size > 0 {
-    result.last_chunk is some(chunk) and identical(chunk, @chunker.pending)
+    result.last_chunk.chunk is some(chunk) and identical(chunk, @chunker.pending)
   } else {
-    result.last_chunk is none
+    result.last_chunk.chunk is none
   }
 
   claim identical(result.lines, @lines) and result.record_count == @record_count
 
   // Over the whole load, each accepted row is handed over once, and in order.
-  claim @handed_over + sources_in(result.last_chunk) == result.lines.sources()
+  claim @handed_over + sources_in(result.last_chunk.chunk) == result.lines.sources()
 
   last_chunk = @flush()
   Writer { lines, record_count, .. } = take self

@@ -5,25 +5,27 @@ const columns: List<Field> = [
 
 fn text_of(chunk: Chunk?) -> Text { (chunk else panic("expected a chunk")).bytes.utf8_lossy() }
 
+fn Writer.add_row(edit self, values: [Value]) -> Chunk? { @add(values).take_chunk() }
+
 fn Writer.add_good(edit self, values: [Value]) -> Chunk? {
-  @add(values) catch rejection { panic("{rejection}") }
+  @add_row(values) catch rejection { panic("{rejection}") }
 }
 
 test "a rejected row leaves no text, and the next row is written as usual" {
   var writer = Writer.new(columns)
   ragged = Value.array([:array([:int(1)]), :array([])])
   expect writer.add_good([:text("a"), :missing]) is none
-  expect writer.add([:text("b"), ragged]) fails Rejection {
+  expect writer.add_row([:text("b"), ragged]) fails Rejection {
     source: 1,
     path: "grid[1]",
     problem: :ragged_array,
   }
 
   expect writer.add_good([:text("c"), :array([])]) is none
-  expect text_of(writer.flush()) == "a\t\\N\nc\t\{}\n"
+  expect text_of(writer.flush().take_chunk()) == "a\t\\N\nc\t\{}\n"
   expect writer.lines.source_of(2) == 2
-  expect writer.flush() is none
-  expect writer.finish().last_chunk is none
+  expect writer.flush().take_chunk() is none
+  expect writer.finish().last_chunk.take_chunk() is none
 }
 
 test "a chunk is filled exactly to its limit, and a longer row gets its own" {
@@ -32,8 +34,8 @@ test "a chunk is filled exactly to its limit, and a longer row gets its own" {
   expect writer.add_good([:text("b")]) is none
   expect text_of(writer.add_good([:text("longer")])) == "a\nb\n"
   expect text_of(writer.add_good([:text("")])) == "longer\n"
-  expect text_of(writer.flush()) == "\n"
-  expect writer.finish().last_chunk is none
+  expect text_of(writer.flush().take_chunk()) == "\n"
+  expect writer.finish().last_chunk.take_chunk() is none
 }
 
 test "a rejection says where and why" {
@@ -63,10 +65,11 @@ test "every good record is in one chunk or counted as thrown away, and its line 
         writer.add_good([:text(word), :missing])
       }
       :bad => {
-        expect writer.add([:text("partial"), :array([:array([:int(1), :text("2")])])]) fails _
+        mistyped = Value.array([:array([:int(1), :text("2")])])
+        expect writer.add_row([:text("partial"), mistyped]) fails _
         none
       }
-      :flush => writer.flush()
+      :flush => writer.flush().take_chunk()
     }
 
     if step is not :flush { source += 1 }
@@ -81,7 +84,7 @@ test "every good record is in one chunk or counted as thrown away, and its line 
   } else {
     finished = writer.finish()
     expect finished.record_count == source
-    if finished.last_chunk is some(chunk) { chunks.push(chunk) }
+    if finished.last_chunk.take_chunk() is some(chunk) { chunks.push(chunk) }
     (finished.lines, 0)
   }
 

@@ -72,24 +72,22 @@ data Slip { from: Text, to: Text, report: Text }
 fn slips(example: Str) -> List<Slip> {
   ending = between(example, "  Finished \{", "}\n\n")
   abandoning = between(example, "abandoned = ", "fail e")
-  send_last = "  if last_chunk is some(chunk) \{ io.write_stdout(chunk.bytes) }\n"
-  only_flush = "  if writer.flush() is some(chunk) \{ Stdout.write(chunk.bytes) }\n"
+  only_flush = "  if writer.flush().take_chunk() is some(chunk) \{ Stdout.write(chunk.bytes) }\n"
   unended = "error: not-finished"
   [
     Slip { from: ending, to: "", report: unended },
     Slip { from: ending, to: only_flush, report: unended },
     Slip { from: "continue", to: "return", report: unended },
     Slip { from: abandoning, to: "", report: unended },
-    Slip { from: ending, to: ending + "  _ = writer.flush()\n", report: "error: use-after-move" },
+    Slip { from: ending, to: ending + only_flush, report: "error: use-after-move" },
     Slip { from: "fail e", to: "Log.line(\"\{e}\")", report: "error: use-after-move" },
-    Slip { from: send_last, to: "", report: "warning: unread: `last_chunk`" },
   ]
 }
 
 // Each of these ends the Writer properly, but overlooks a chunk.
 fn dropped_chunks(example: Str) -> List<Slip> {
   ending = between(example, "  Finished \{", "}\n\n")
-  adding = between(example, "full = writer.add", "\n  }\n")
+  adding = between(example, "added = writer.add", "\n  }\n")
   taking_apart = between(example, "Finished \{", "  Log.line")
   reading_counts = """
       finished = writer.finish()
@@ -103,6 +101,8 @@ fn dropped_chunks(example: Str) -> List<Slip> {
     (taking_apart, "Finished \{ lines, record_count, .. } = writer.finish()\n"),
     (adding, "_ = writer.add(post_values(post)) catch _ \{ continue }"),
     (ending, "  _ = writer.flush()\n" + ending),
+    (between(example, "if last_chunk", "Log.line"), ""),
+    ("if added", "if post.id == 7 \{ continue }\n    if added"),
   ]
 
   edits.map(((from, to)) => Slip { from, to, report: "error: not-finished" })

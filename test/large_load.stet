@@ -47,16 +47,16 @@ fn main() {
   start = Clock.monotonic()
   var writer = Writer.new(columns), totals = Totals {}
   for id in 0..count {
-    full = writer.add(row(id)) catch rejection {
+    added = writer.add(row(id)) catch rejection {
       if id % 1000 != 0 { panic("rejected {rejection}") }
       continue
     }
 
-    if full is some(chunk) { totals.check(chunk, writer.lines) }
+    if added.take_chunk() is some(chunk) { totals.check(chunk, writer.lines) }
   }
 
   finished = writer.finish()
-  if finished.last_chunk is some(chunk) { totals.check(chunk, finished.lines) }
+  if finished.last_chunk.take_chunk() is some(chunk) { totals.check(chunk, finished.lines) }
   if totals.lines != count - count.ceil_div(1000) { panic("wrote {totals.lines} lines") }
   Console.print("{totals.lines} rows, {totals.bytes} bytes, in {Clock.monotonic() - start}")
 }

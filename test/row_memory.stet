@@ -78,7 +78,7 @@ fn main() {
   var is_over = false
   for index, case in cases {
     before = peak_memory()
-    _ = writers[index].add(case.row) catch rejection {
+    _ = writers[index].add(case.row).take_chunk() catch rejection {
       if rejection.problem != :too_large(limit) { panic("{case.name}: {rejection}") }
       growth = peak_memory() - before
       Console.print("{case.name}: {growth} bytes")

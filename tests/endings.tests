@@ -7,8 +7,10 @@ const columns: List<Field> = [
 
 fn post(id: Int) -> List<Value> { [value(id), :array([value("a"), value("b c")])] }
 
+fn add_row(edit writer: Writer, values: [Value]) -> Chunk? { writer.add(values).take_chunk() }
+
 fn add_good(edit writer: Writer, values: [Value]) -> Chunk? {
-  writer.add(values) catch rejection { panic("{rejection}") }
+  add_row(edit writer, values) catch rejection { panic("{rejection}") }
 }
 
 // Adds the posts with ids from 0, and returns the chunks that they fill.
@@ -28,7 +30,7 @@ test "finishing hands over the rows that are waiting" {
   chunks = add_posts(edit writer, 100_000)
   finished = writer.finish()
   expect chunks.map(row_count) == [66_230]
-  expect finished.last_chunk.map(row_count) == 33_770
+  expect finished.last_chunk.take_chunk().map(row_count) == 33_770
   expect finished.record_count == 100_000
   expect finished.lines.source_of(100_000) == 99_999
 }
@@ -45,10 +47,10 @@ test "abandoning says how many rows were waiting" {
 
 test "a rejected record is counted, but has no line" {
   var writer = Writer.new(columns)
-  expect writer.add(post(1 << 40)) fails _
+  expect add_row(edit writer, post(1 << 40)) fails _
   expect add_good(edit writer, [value(7), :array([])]) is none
   finished = writer.finish()
-  expect finished.last_chunk is some(chunk) and chunk.bytes == "7\t\{}\n".bytes
+  expect finished.last_chunk.take_chunk() is some(chunk) and chunk.bytes == "7\t\{}\n".bytes
   expect finished.record_count == 2
   expect finished.lines.source_of(1) == 1 and finished.lines.source_of(2) is none
 }
@@ -56,21 +58,21 @@ test "a rejected record is counted, but has no line" {
 test "a flush doesn't end the writer, and its rows aren't handed over again" {
   var writer = Writer.new(columns)
   expect add_posts(edit writer, 2).is_empty()
-  expect writer.flush().map(row_count) == 2
+  expect writer.flush().take_chunk().map(row_count) == 2
   expect add_good(edit writer, post(2)) is none
-  expect writer.flush().map(row_count) == 1
+  expect writer.flush().take_chunk().map(row_count) == 1
   finished = writer.finish()
-  expect finished.last_chunk is none
+  expect finished.last_chunk.take_chunk() is none
   expect finished.lines.source_of(3) == 2
 }
 
 test "a new writer finishes with no chunk" {
   finished = Writer.new(columns).finish()
-  expect finished.last_chunk is none and finished.record_count == 0
+  expect finished.last_chunk.take_chunk() is none and finished.record_count == 0
 }
 
 test "a rejected row isn't counted as thrown away" {
   var writer = Writer.new(columns)
-  expect writer.add(post(1 << 40)) fails _
+  expect add_row(edit writer, post(1 << 40)) fails _
   expect writer.abandon().discarded_rows == 0
 }

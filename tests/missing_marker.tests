@@ -91,11 +91,11 @@ test "the marker counts toward a chunk's limit, in whole and streamed loads" {
 
   var writer = Writer.new(columns, options), streamed = List<List<u8>>()
   for _ in 0..5 {
-    full = writer.add(ann()) catch rejection { panic("{rejection}") }
-    if full is some(chunk) { streamed.push(chunk.bytes) }
+    added = writer.add(ann()) catch rejection { panic("{rejection}") }
+    if added.take_chunk() is some(chunk) { streamed.push(chunk.bytes) }
   }
 
-  if writer.finish().last_chunk is some(chunk) { streamed.push(chunk.bytes) }
+  if writer.finish().last_chunk.take_chunk() is some(chunk) { streamed.push(chunk.bytes) }
   expect streamed == whole
 }
 

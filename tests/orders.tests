@@ -22,16 +22,16 @@ test "one long code among 100,000 orders costs just its order, whether or not th
 
   var writer = Writer.new(columns), chunks = List<Chunk>(), rejections = List<Rejection>()
   for order in orders {
-    full = writer.add(order_values(order)) catch rejection {
+    added = writer.add(order_values(order)) catch rejection {
       rejections.push(rejection)
       continue
     }
 
-    if full is some(chunk) { chunks.push(chunk) }
+    if added.take_chunk() is some(chunk) { chunks.push(chunk) }
   }
 
   finished = writer.finish()
-  if finished.last_chunk is some(chunk) { chunks.push(chunk) }
+  if finished.last_chunk.take_chunk() is some(chunk) { chunks.push(chunk) }
   expect rejections == load.rejections
   expect chunks.map(chunk => chunk.bytes) == load.chunks.map(chunk => chunk.bytes)
   expect finished.lines.line_count == 99_999 and finished.lines.source_of(70_001) == 70_001

@@ -64,7 +64,7 @@ test "a rejection's path leads to a value that has its problem" (seed: u32) {
   var writer = Writer.new(columns) catch _ { panic("the samples' types are sound") }
   for _ in 0..50 {
     tree = samples.any_tree(edit rng, columns[0].type)
-    _ = writer.add([samples.value_of(tree)]) catch rejection {
+    _ = writer.add([samples.value_of(tree)]).take_chunk() catch rejection {
       var place = Place { declared: :record(columns), tree: :record([tree]) }
       for step in rejection.path.replace("]", "").replace("[", ".").split('.') {
         place = place.inside(step) else panic("{rejection.path} leads nowhere")

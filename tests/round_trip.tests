@@ -114,12 +114,12 @@ fn line_of(columns: [Field], row: [Value], missing_marker: Str, max_row_bytes: S
     panic("{e}")
   }
 
-  _ = writer.add(row) catch rejection {
+  _ = writer.add(row).take_chunk() catch rejection {
     _ = writer.abandon()
     fail rejection
   }
 
-  (writer.finish().last_chunk else panic("the row was lost")).bytes
+  (writer.finish().last_chunk.take_chunk() else panic("the row was lost")).bytes
 }
 
 test "a row is accepted at exactly the size limit, and rejected at any that's lower" (seed: u32) {
