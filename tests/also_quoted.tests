@@ -1,0 +1,53 @@
+import bulkload { Field, Options, Quoting, RangeQuoting, Rules, SetupError, Type, Value, postgres }
+import ./outcomes { record_of, row_outcome }
+
+fn also_quoting(base: Rules, array: Str, record: Str, range: Str) -> Rules {
+  Rules {
+    array: Quoting { ..base.array, also_quoted: array },
+    record: Quoting { ..base.record, also_quoted: record },
+    range: RangeQuoting {
+      ..base.range,
+      bounds: Quoting { ..base.range.bounds, also_quoted: range },
+    },
+  }
+}
+
+fn column(declared: Type) -> List<Field> { [Field { name: "c", type: declared }] }
+
+fn tags_with_bar(tags: List<Text?>) -> Text {
+  rules = Rules { ..postgres, array: Quoting { ..postgres.array, also_quoted: "|" } }
+  row_outcome(column(:array(:text)), [bulkload.value(tags)], Options { rules })
+}
+
+test tags_with_bar {
+  [" NULL", "a ", "b c", "x|y", "plain", none] => `{" NULL","a ","b c","x|y",plain,NULL}`
+  ["a", " "]                                   => `{a," "}`
+  ["\tz"]                                      => `{"\tz"}`
+}
+
+test "white space is quoted in records and ranges when `also_quoted` is empty" {
+  options = Options { rules: also_quoting(postgres, "", "", "") }
+  pair = Type.record(column(:text) + column(:text))
+  expect row_outcome(column(pair), [:record([:text(" a"), :text(" ")])], options) == `(" a"," ")`
+
+  span = Value.range(:inclusive(:text(" a")), :exclusive(:text("b ")))
+  expect row_outcome(column(:range(:text)), [span], options) == `[" a","b ")`
+}
+
+// The error that a load with no records fails with, if any.
+fn setup_error(columns: [Field], rules: Rules) -> SetupError? {
+  _ = bulkload.write(columns, List<Int>(), _ => [], Options { rules }) catch e { return e }
+  none
+}
+
+test "a word with white space is ambiguous when `also_quoted` is empty" {
+  bare = also_quoting(postgres, "", "", "")
+  array = Quoting { ..bare.array, missing: "NOT SET" }
+  expect setup_error(column(:array(:text)), Rules { ..bare, array }) == :ambiguous_array_rules
+
+  record = Quoting { ..bare.record, missing: "NOT SET" }
+  expect setup_error(column(record_of(:text)), Rules { ..bare, record }) == :ambiguous_record_rules
+
+  range = RangeQuoting { ..bare.range, empty: "no range" }
+  expect setup_error(column(:range(:text)), Rules { ..bare, range }) == :ambiguous_range_rules
+}
