@@ -164,9 +164,11 @@ spec fn read_quoted(rules: Quoting, input: [u8]) -> Reading {
 }
 
 // Whether a byte means something outside quotes. It's apart from `is_special`, so that a mark which
-// the code forgets to quote is still one to the reader.
+// the code forgets to quote is still one to the reader. A database may drop white space there,
+// whatever the rules say, so the reader never takes that as part of an element.
 spec fn has_meaning(rules: Quoting, byte: u8) -> Bool {
   [rules.open, rules.close, rules.separator, rules.quote, rules.escape].has(byte)
+    or byte is ' ' | '\t'..='\r'
     or (byte < 128 and rules.also_quoted.has(byte))
 }
 

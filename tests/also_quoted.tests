@@ -51,3 +51,19 @@ test "a word with white space is ambiguous when `also_quoted` is empty" {
   range = RangeQuoting { ..bare.range, empty: "no range" }
   expect setup_error(column(:range(:text)), Rules { ..bare, range }) == :ambiguous_range_rules
 }
+
+test "`also_quoted` only adds its own characters to those that are quoted by default" {
+  tag = "a{Char(u8(each(1..128)))}"
+  setting = each("", "|", "-\t")
+  (declared, value) = each(
+    (Type.array(:text), Value.array([:text(tag)])),
+    (record_of(:text), Value.record([:text(tag)])),
+    (Type.range(:text), Value.range(:inclusive(:text(tag)), :unbounded)),
+  )
+
+  rules = also_quoting(postgres, setting, setting, setting)
+  is_quoted = row_outcome(column(declared), [value], Options { rules })[1] == '"'
+  is_quoted_by_default = row_outcome(column(declared), [value])[1] == '"'
+  expect is_quoted == (is_quoted_by_default or setting.has(tag[1]))
+  if " \t\n\r\u{b}\u{c}".has(tag[1]) { expect is_quoted }
+}

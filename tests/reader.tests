@@ -1,6 +1,6 @@
 // A slow, plain reader of the format, which works from the outside in as a database does. It's
 // written from PostgreSQL's manual, and calls none of the package's code.
-import bulkload { Places, Quoting, Rules, Type, postgres }
+import bulkload { Places, Quoting, Rules, Type }
 import codec
 import time
 
@@ -182,10 +182,9 @@ fn Input.element(edit self, declared: Type, marks: Quoting, ends: [Ascii], rules
 
   if was_quoted { return read_value(declared, text, rules) }
 
-  // An array drops the white space around an element that isn't quoted. A format that does
-  // so lists it in `also_quoted`, but PostgreSQL's rules aren't trusted to.
-  drops_space = rules == postgres or marks.also_quoted.has(' ')
-  bare = if drops_space { text.trim_chars(ascii_set(" \t\n\r\u{b}\u{c}")) } else { text[..] }
+  // A database may drop the white space around an element that isn't quoted, whatever the rules
+  // say.
+  bare = text.trim_chars(ascii_set(" \t\n\r\u{b}\u{c}"))
   if bare.lower_ascii() == marks.missing.lower_ascii() { return :missing }
   read_value(declared, bare, rules)
 }
