@@ -22,6 +22,7 @@ None.
     would be with the plain types.
 11. Every missing column of an accepted row is written as the marker that I chose.
 12. A load that chooses no marker gives the same answers as before there was a choice, and is as fast.
+13. White space in a value reaches the database unchanged, whatever I put in `also_quoted`.
 
 ## Other rules
 - The caller can change the quoting rules of each container. Of the row around them, only the marker
@@ -42,6 +43,8 @@ None.
 - Only the quoting rules of containers that the columns use are checked.
 - A container's marks all have to differ, except that the escape may be the quote. So ranges can't be
   written as `]1,2[`.
+- A word for a missing element or an empty range is ambiguous if it has a character that needs
+  quotes, as the space in `NOT SET` does. A mark may be white space.
 - There may be no columns, and then each row is an empty line. No chunk is ever empty.
 - A value has to fit its plain type before its demand is looked at. So an `:int` in a uuid column is
   a mistyped field ("expected text"), and a NUL in an enum's value is `:nul_in_text`.

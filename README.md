@@ -212,8 +212,11 @@ message to your record. The package doesn't check:
 
 To change a rule, write `Rules { ..postgres, array: Quoting { ..postgres.array, separator: '|' } }`.
 Rules that would be ambiguous fail with a `SetupError` before any row is written. Nothing checks that
-they're your database's rules. For example, `also_quoted` holds the white space, so add to it and
-don't replace it, or PostgreSQL will read the element `" NULL"` as missing.
+they're your database's rules.
+
+An element, a field or a bound is always quoted if it has white space: a space, a tab, a line feed, a
+carriage return, a vertical tab or a form feed. `also_quoted` only adds to those, and is empty by
+default.
 
 ### The marker for a missing column
 Set `missing_marker` to the `NULL` of your `COPY` command. Nothing checks that they match.
@@ -265,7 +268,8 @@ Which rows are accepted:
 What's written:
 - An accepted row reads back as the values that you gave: the same arrays, records and bounds, with
   each scalar's text unchanged. A missing value, an empty string and the word NULL stay apart at
-  every depth.
+  every depth. Inside a container, a value's white space is always between quotes, whatever is in
+  `also_quoted`.
 - An accepted row is exactly one line, with one field for each column. Nothing in a value is read as
   the end of its field, its row or the load.
 - Each missing column is written as your marker, and no other column is.

@@ -2,7 +2,8 @@
 // that's already finished, which is how the escapes come to be applied from the inside out.
 
 // How one kind of container is written. An element is put in quotes if it's empty, if it's the
-// `missing` word in any mix of cases, or if it has one of the five marks or of `also_quoted`.
+// `missing` word in any mix of cases, or if it has white space, one of the five marks or one of
+// `also_quoted`.
 pub data Quoting {
   open: Ascii,
   close: Ascii,
@@ -14,8 +15,10 @@ pub data Quoting {
   doubles_quotes: Bool,
   // What's written, without quotes, for a missing element.
   missing: Text,
-  also_quoted: Text = " \t\n\r\u{b}\u{c}",
+  also_quoted: Text = "",
 }
+
+const white_space = ascii_set(" \t\n\r\u{b}\u{c}")
 
 // A Quoting that's known to be unambiguous, with the sets that it searches for.
 pub type Quoter { pub readonly rules: Quoting, needs_quotes: AsciiSet, needs_escape: AsciiSet }
@@ -61,6 +64,7 @@ internal fn Quoting.is_special(self, byte: u8) -> Bool {
     or byte == @separator
     or byte == @quote
     or byte == @escape
+    or white_space.has(byte)
     or (byte < 128 and @also_quoted.has(byte))
 }
 
