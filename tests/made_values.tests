@@ -1,0 +1,55 @@
+// Text and bytes that are made while a record is turned into its values.
+import bulkload { Field, Options, ToValue, Type, Value, value }
+import json { Json }
+import ./outcomes { between, outcome, row_outcome }
+
+fn lines_of(load: bulkload.Load) -> List<Text> {
+  expect load.rejections.is_empty()
+  load.chunks.flat_map(chunk => chunk.bytes.utf8_lossy().lines().map(line => copy line))
+}
+
+fn column(declared: Type) -> List<Field> { [Field { name: "c", type: declared }] }
+
+test "a whole load can make text and bytes from each record" {
+  texts = bulkload.write(column(:text), [1, 2], id => [:made_text("row {id}")])
+  expect lines_of(texts) == ["row 1", "row 2"]
+
+  bytes = bulkload.write(column(:bytes), [u16(0xdead)], n => [:made_bytes(n.be_bytes().list())])
+  expect lines_of(bytes) == [`\\xdead`]
+}
+
+data Post { id: Int, tags: List<Text?> }
+
+Post is Json
+
+test "a record can be turned into JSON for a JSON column" {
+  posts = [Post { id: 7, tags: ["a", none] }]
+  load = bulkload.write(column(:json), posts, post => [:made_text(json.encode(post))])
+  expect lines_of(load) == [`{"id":7,"tags":["a",null]}`]
+}
+
+data Host { number: u8 }
+
+Host is ToValue {
+  fn to_value(self) -> Value { :made_text("10.0.0.{@number}") }
+}
+
+test "a caller's type can format itself as text" {
+  hosts: List<Host> = [Host { number: 1 }, Host { number: 2 }]
+  load = bulkload.write(column(:array(:text)), [hosts], list => [value(list)])
+  expect lines_of(load) == [`{10.0.0.1,10.0.0.2}`]
+}
+
+fn made(text: Str) -> Value { :made_text(copy text) }
+
+test "made text is checked, quoted and escaped as other text is" {
+  expect outcome(:limited_text(5), made("row 9")) == "row 9"
+  expect outcome(:limited_text(5), made("row 10")) == "c: the text is longer than 5 characters"
+  expect outcome(:array(:text), :array([made("NULL")])) == `{"NULL"}`
+  expect row_outcome(column(:text), [made("NULL")], Options { missing_marker: "NULL" }) == `\116ULL`
+  expect outcome(:int32, made("7")) == "c: expected int32, but found text"
+
+  statuses = Type.range(:enum(["new", "paid", "sent"]))
+  expect outcome(statuses, between(made("sent"), made("new")))
+    == "c: the lower bound is above the upper bound"
+}
