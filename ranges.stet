@@ -43,6 +43,7 @@ fn is_above(a: Value, b: Value) -> Bool {
     :date(x) => b is :date(y) and x.is_after(y)
     :timestamp(x) => b is :timestamp(y) and x > y
     :missing | :text(_) | :array(_) | :record(_) | :range(_, _) | :empty_range => false
+    :made_text(_) | :made_bytes(_) => false
   }
 }
 

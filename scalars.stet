@@ -115,6 +115,7 @@ pub spec fn written(value: Value) -> [u8] {
     :date(date) => "{date}".bytes
     :timestamp(moment) => time.format(moment).bytes
     :missing | :array(_) | :record(_) | :range(_, _) | :empty_range => []
+    :made_text(_) | :made_bytes(_) => []
   }
 }
 

@@ -37,7 +37,7 @@ pub type Type =
 // A column, or a field of a record. The name is only used in messages.
 pub data Field { name: Text, type: Type }
 
-// A value borrows its text and bytes, so making one doesn't copy them.
+// `:text` and `:bytes` borrow what they hold, so making one doesn't copy it.
 pub type Value =
   | missing
   | text(Str)
@@ -52,6 +52,9 @@ pub type Value =
   | record(List<Value>)
   | range(Bound, Bound)
   | empty_range
+  // The same as `:text` and `:bytes`, but they own what they hold, so you can make it on the spot.
+  | made_text(Text)
+  | made_bytes(List<u8>)
 
 pub type Bound = unbounded | inclusive(Value) | exclusive(Value)
 
@@ -150,4 +153,6 @@ table kind_name(value: Value) -> Str {
   :record(_)     => "record"
   :range(_, _)   => "range"
   :empty_range   => "range"
+  :made_text(_)  => "text"
+  :made_bytes(_) => "bytes"
 }

@@ -1,7 +1,9 @@
 // Text and bytes that are made while a record is turned into its values.
-import bulkload { Field, Options, ToValue, Type, Value, value }
+import bulkload { Bound, Field, Options, ToValue, Type, Value, value }
 import json { Json }
+import random { Rng }
 import ./outcomes { between, outcome, row_outcome }
+import ./samples
 
 fn lines_of(load: bulkload.Load) -> List<Text> {
   expect load.rejections.is_empty()
@@ -52,4 +54,42 @@ test "made text is checked, quoted and escaped as other text is" {
   statuses = Type.range(:enum(["new", "paid", "sent"]))
   expect outcome(statuses, between(made("sent"), made("new")))
     == "c: the lower bound is above the upper bound"
+}
+
+// The same value, with about half of its texts and bytes made instead of borrowed.
+fn partly_made(edit rng: Rng, held: Value) -> Value {
+  match held {
+    :text(text) if rng.below(2) == 0 => :made_text(copy text)
+    :bytes(bytes) if rng.below(2) == 0 => :made_bytes(copy bytes)
+    :array(items) => :array(items.map(item => partly_made(edit rng, item)))
+    :record(fields) => :record(fields.map(field => partly_made(edit rng, field)))
+    :range(lower, upper) => :range(made_bound(edit rng, lower), made_bound(edit rng, upper))
+    else => held
+  }
+}
+
+fn made_bound(edit rng: Rng, bound: Bound) -> Bound {
+  match bound {
+    :unbounded => :unbounded
+    :inclusive(held) => :inclusive(partly_made(edit rng, held))
+    :exclusive(held) => :exclusive(partly_made(edit rng, held))
+  }
+}
+
+test "a row has the same line or rejection, whichever of its parts are made" (seed: u32) {
+  var rng = random.new(seed)
+  for _ in 0..20 {
+    declared = samples.any_type(edit rng, rng.below(4))
+    options = Options {
+      max_row_bytes: if rng.below(3) == 0 { rng.below(30) } else { 1 << 20 },
+      missing_marker: samples.any_marker(edit rng),
+    }
+
+    for _ in 0..8 {
+      tree = samples.any_tree(edit rng, declared)
+      held = samples.value_of(tree)
+      expect row_outcome(column(declared), [partly_made(edit rng, held)], options)
+        == row_outcome(column(declared), [held], options)
+    }
+  }
 }
