@@ -23,6 +23,8 @@ None.
 11. Every missing column of an accepted row is written as the marker that I chose.
 12. A load that chooses no marker gives the same answers as before there was a choice, and is as fast.
 13. White space in a value reaches the database unchanged, whatever I put in `also_quoted`.
+14. Text and bytes that I make are checked, counted, quoted and rejected exactly as those that I
+    already hold, and a value doesn't copy what I already hold.
 
 ## Other rules
 - The caller can change the quoting rules of each container. Of the row around them, only the marker

@@ -127,6 +127,39 @@ of empty arrays, a number or date outside its type, a NUL in text, a range bound
 bounds in the wrong order, its size, a demand that it doesn't meet, or a column of empty text when
 `missing_marker` is empty.
 
+### Text and bytes that you make
+`:text`, `:bytes` and `value` borrow what you give them, so they copy nothing, and a function can't
+return one that borrows text which it has just made. Use `:made_text(s)` or `:made_bytes(b)` for that,
+in `values_of` or in your type's `to_value`. They own what they hold, can stand wherever `:text` or
+`:bytes` can, and are treated just the same.
+
+```stet
+import json { Json }
+import local/bulkload { Field, Value, value }
+
+data Post { id: Int, tags: List<Text?> }
+
+Post is Json
+
+const columns: List<Field> = [
+  Field { name: "id", type: :int32 },
+  Field { name: "body", type: :json },
+]
+
+fn post_values(post: Post) -> List<Value> { [value(post.id), :made_text(json.encode(post))] }
+
+fn main() {
+  load = bulkload.write(columns, [Post { id: 7, tags: ["a", none] }], post_values)
+  for rejection in load.rejections { Log.line("{rejection}") }
+
+  // Prints 7, a tab, and {"id":7,"tags":["a",null]}
+  for chunk in load.chunks { Stdout.write(chunk.bytes) }
+}
+```
+
+For a list, make each element, as in `:array(ids.map(id => :made_text("row {id}")))`. A helper of
+yours that puts such a value inside another has to `take` it.
+
 ## Demands
 Six more types say what your table would refuse or alter. They can stand wherever a type can, at any
 depth. They only decide whether a row is accepted, and it's written as it would be without them.
@@ -262,6 +295,8 @@ Which rows are accepted:
   always rejected, at any depth.
 - To fit, a value has to meet each demand on it, at any depth. A range of enum labels or uuids also
   has to have its bounds in order.
+- Giving text or bytes as `:made_text` or `:made_bytes`, at any depth, changes neither whether a row
+  is accepted nor its line.
 - The setup fails if a text limit, a numeric's digits, an enum's labels or the marker breaks the rules
   given above.
 
@@ -313,6 +348,7 @@ What you get back:
 - That a scalar's text parses to the same value, and that chunks are UTF-8 with no NUL. Generated
   rows, with every type of scalar and under generated quoting rules and markers, are compared with an
   independent reader and a separate statement of what fits.
+- That made text and bytes get the same rejection as borrowed ones.
 - That the proofs' JSON and uuids are what another parser takes them to be. Generated texts are
   compared with Stet's own parsers.
 - A rejection's path, problem and message, which `SetupError` you get, that sound rules, types and

@@ -4,7 +4,7 @@
 import ./json_grammar
 import ./json_text
 import ./uuids
-import ./values { Places, Problem, Value }
+import ./values { Places, Problem, Value, text_in }
 
 pub type Demand = max_chars(Int) | max_digits(Digits) | one_of(Set<Text>) | uuid | json
 
@@ -16,15 +16,17 @@ pub fn check(demand: Demand, value: Value) fails Problem {
   claim succeeds == meets(demand, value)
 
   match demand {
-    :max_chars(limit) => if value is :text(text) and text.char_count() > limit {
+    :max_chars(limit) => if text_in(value) is some(text) and text.char_count() > limit {
       fail :text_too_long(limit)
     }
     :max_digits(limits) => if value is :decimal(units, places) {
       check_digits(limits, units, places)
     }
-    :one_of(labels) => if value is :text(text) and not labels.has(text) { fail :unknown_label }
-    :uuid => if value is :text(text) and not uuids.is_valid(text) { fail :invalid_uuid }
-    :json => if value is :text(text) {
+    :one_of(labels) => if text_in(value) is some(text) and not labels.has(text) {
+      fail :unknown_label
+    }
+    :uuid => if text_in(value) is some(text) and not uuids.is_valid(text) { fail :invalid_uuid }
+    :json => if text_in(value) is some(text) {
       json_text.check(text) catch problem { fail :invalid_json(problem) }
     }
   }
@@ -35,7 +37,7 @@ pub fn is_above(demand: Demand, a: Value, b: Value) -> Bool {
   proved require meets(demand, a) and meets(demand, b)
   claim result == not are_in_order(demand, a, b)
 
-  (:text(x), :text(y)) = (a, b) else return false
+  (some(x), some(y)) = (text_in(a), text_in(b)) else return false
   match demand {
     :one_of(labels) => labels.position(x) is some(i) and labels.position(y) is some(j) and i > j
     :uuid => uuids.is_above(x, y)
@@ -58,19 +60,20 @@ fn check_digits(limits: Digits, units: Int, places: Places) fails Problem {
 }
 
 pub spec fn meets(demand: Demand, value: Value) -> Bool {
-  match (demand, value) {
-    (:max_chars(limit), :text(text)) => utf8_chars(text.bytes).size <= limit
-    (:max_digits(limits), :decimal(units, places)) => is_stored_exactly(limits, units, places)
-    (:one_of(labels), :text(text)) => any label in labels.keys() { label == text }
-    (:uuid, :text(text)) => uuids.is_uuid(text.bytes)
-    (:json, :text(text)) => json_grammar.is_json(text.bytes)
+  match (demand, text_in(value)) {
+    (:max_chars(limit), some(text)) => utf8_chars(text.bytes).size <= limit
+    (:max_digits(limits), _) if value is :decimal(units, places) =>
+      is_stored_exactly(limits, units, places)
+    (:one_of(labels), some(text)) => any label in labels.keys() { label == text }
+    (:uuid, some(text)) => uuids.is_uuid(text.bytes)
+    (:json, some(text)) => json_grammar.is_json(text.bytes)
     else => true
   }
 }
 
 pub spec fn are_in_order(demand: Demand, low: Value, high: Value) -> Bool {
-  match (demand, low, high) {
-    (:one_of(labels), :text(x), :text(y)) => {
+  match (demand, text_in(low), text_in(high)) {
+    (:one_of(labels), some(x), some(y)) => {
       listed = labels.keys()
       every i, label in listed {
         if label == x {
@@ -78,7 +81,7 @@ pub spec fn are_in_order(demand: Demand, low: Value, high: Value) -> Bool {
         }
       }
     }
-    (:uuid, :text(x), :text(y)) => uuids.number_of(x.bytes) <= uuids.number_of(y.bytes)
+    (:uuid, some(x), some(y)) => uuids.number_of(x.bytes) <= uuids.number_of(y.bytes)
     else => true
   }
 }

@@ -10,7 +10,7 @@ import ./nesting
 import ./quoting { Quoter }
 import ./ranges
 import ./scalars
-import ./values { Bound, Mismatch, Problem, Value }
+import ./values { Bound, Mismatch, Problem, Value, bytes_in, text_in }
 
 // A problem, and the way to it from the value that was being written, such as `[2].name`.
 pub data Flaw { path: Text = "", problem: Problem }
@@ -65,10 +65,10 @@ pub fn check_size(size: Int, max_bytes: Int) fails Flaw {
 pub fn least_size(layout: Layout, value: Value) -> Size {
   claim result <= nesting.text_of(layout, value).size
 
-  match value {
-    :text(text) if layout is :scalar(:text | :text_separated_by(_), _) => text.size
-    :bytes(bytes) if layout is :scalar(:bytes, _) => 2 * bytes.size
-    :empty_range if layout is :range(range) => range.rules.empty.size
+  match layout {
+    :scalar(:text | :text_separated_by(_), _) if text_in(value) is some(text) => text.size
+    :scalar(:bytes, _) if bytes_in(value) is some(bytes) => 2 * bytes.size
+    :range(range) if value is :empty_range => range.rules.empty.size
     else => 0
   }
 }

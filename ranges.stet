@@ -3,7 +3,7 @@
 import ./demands { Demand }
 import ./nesting
 import ./scalars
-import ./values { Bound, Problem, Type, Value }
+import ./values { Bound, Problem, Type, Value, bytes_in }
 
 pub fn problem(bound_type: Type, lower: Bound, upper: Bound, demand: Demand? = none) -> Problem? {
   proved require nesting.bound_fits(:scalar(bound_type, demand), lower)
@@ -39,11 +39,11 @@ fn is_above(a: Value, b: Value) -> Bool {
     :float(x) => b is :float(y) and (x > y or (x.is_nan() and not y.is_nan()))
     :decimal(x, x_places) => b is :decimal(y, y_places)
       and i128(x) * i128(10.pow(y_places)) > i128(y) * i128(10.pow(x_places))
-    :bytes(x) => b is :bytes(y) and y.less(x)
+    :bytes(_) | :made_bytes(_) => bytes_in(a) is some(x) and bytes_in(b) is some(y) and y.less(x)
     :date(x) => b is :date(y) and x.is_after(y)
     :timestamp(x) => b is :timestamp(y) and x > y
-    :missing | :text(_) | :array(_) | :record(_) | :range(_, _) | :empty_range => false
-    :made_text(_) | :made_bytes(_) => false
+    :missing | :text(_) | :made_text(_) | :array(_) | :record(_) | :range(_, _) | :empty_range =>
+      false
   }
 }
 
@@ -80,7 +80,7 @@ spec fn are_in_order(low: Value, high: Value) -> Bool {
     (:float(x), :float(y)) => x <= y or y.is_nan()
     (:decimal(x, x_places), :decimal(y, y_places)) =>
       x * 10.power(y_places) <= y * 10.power(x_places)
-    (:bytes(x), :bytes(y)) => not y.less(x)
+    _ if bytes_in(low) is some(x) and bytes_in(high) is some(y) => not y.less(x)
     (:date(x), :date(y)) => not y.is_before(x)
     (:timestamp(x), :timestamp(y)) => x <= y
     else => true

@@ -3,7 +3,7 @@
 
 import time
 import ./demands { Demand }
-import ./values { Places, Problem, Type, Value }
+import ./values { Places, Problem, Type, Value, bytes_in, text_in }
 
 // The database has no year 0, and Stet's dates end with the year 9999.
 const first_moment = time.Date { year: 1, month: 1, day: 1 }.start_of_day()
@@ -12,15 +12,20 @@ const end_of_moments = time.Date { year: 9999, month: 12, day: 31 }.start_of_day
 // No scalar's text is longer than this, unless it's text or bytes.
 pub const max_short_size = 100
 
-pub fn add(edit out: List<u8>, expected: Type, value: Value, demand: Demand? = none) fails Problem {
+// Left as a call, this makes a load of small values take a tenth more instructions.
+pub inline fn add(edit out: List<u8>, expected: Type, value: Value, demand: Demand? = none)
+    fails Problem {
   claim succeeds
     == (fits(expected, value)
       and if demand is some(wanted) { demands.meets(wanted, value) } else { true })
   claim if succeeds { out == old out + written(value) } else { out == old out }
-  claim if value is not :text(_) | :bytes(_) { out.size <= old out.size + max_short_size }
+  claim if text_in(value) is none and bytes_in(value) is none {
+    out.size <= old out.size + max_short_size
+  }
 
   match value {
-    :text(text) if expected is :text | :text_separated_by(_) => {
+    :text(_) | :made_text(_) if expected is :text | :text_separated_by(_) => {
+      text = text_in(value) else never
       if text.has(0) { fail :nul_in_text }
       if demand is some(wanted) { demands.check(wanted, value) }
       out.extend(text)
@@ -35,7 +40,8 @@ pub fn add(edit out: List<u8>, expected: Type, value: Value, demand: Demand? = n
       if demand is some(wanted) { demands.check(wanted, value) }
       add_decimal(edit out, units, places)
     }
-    :bytes(bytes) if expected is :bytes => add_hex(edit out, bytes)
+    :bytes(_) | :made_bytes(_) if expected is :bytes =>
+      add_hex(edit out, bytes_in(value) else never)
     :date(date) if expected is :date => {
       if date.year == 0 { fail :out_of_range }
       out.extend("{date}")
@@ -87,14 +93,14 @@ fn add_hex(edit out: List<u8>, bytes: [u8]) {
 // Which values belong to a type. The limits are spelled out again, so as not to share the code's.
 pub spec fn fits(expected: Type, value: Value) -> Bool {
   match expected {
-    :text | :text_separated_by(_) => value is :text(text) and not text.has(0)
+    :text | :text_separated_by(_) => text_in(value) is some(text) and not text.has(0)
     :boolean => value is :boolean(_)
     :int16 => value is :int(number) and -(1 << 15) <= number < 1 << 15
     :int32 => value is :int(number) and -(1 << 31) <= number < 1 << 31
     :int64 => value is :int(_)
     :float64 => value is :float(_)
     :numeric => value is :decimal(_, _)
-    :bytes => value is :bytes(_)
+    :bytes => value is :bytes(_) | :made_bytes(_)
     :date => value is :date(date) and 1 <= date.year <= 9999
     :timestamp => value is :timestamp(moment)
       and -62_135_596_800_000_000 <= moment.micros() < 253_402_300_800_000_000
@@ -107,15 +113,16 @@ pub spec fn fits(expected: Type, value: Value) -> Bool {
 pub spec fn written(value: Value) -> [u8] {
   match value {
     :text(text) => text.bytes
+    :made_text(text) => text.bytes
     :boolean(flag) => if flag { ['t'] } else { ['f'] }
     :int(number) => signed_decimal(number)
     :float(number) => if number.bits() == 1 << 63 { ['-', '0'] } else { "{number}".bytes }
     :decimal(units, places) => with_point(units, places)
     :bytes(bytes) => ['\\', 'x'] + hex(bytes)
+    :made_bytes(bytes) => ['\\', 'x'] + hex(bytes)
     :date(date) => "{date}".bytes
     :timestamp(moment) => time.format(moment).bytes
     :missing | :array(_) | :record(_) | :range(_, _) | :empty_range => []
-    :made_text(_) | :made_bytes(_) => []
   }
 }
 

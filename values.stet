@@ -56,6 +56,23 @@ pub type Value =
   | made_text(Text)
   | made_bytes(List<u8>)
 
+// A value's text, whether it's borrowed or made.
+pub fn text_in(value: Value) -> Str? {
+  match value {
+    :text(text) => text
+    :made_text(text) => text[..]
+    else => none
+  }
+}
+
+pub fn bytes_in(value: Value) -> [u8]? {
+  match value {
+    :bytes(bytes) => bytes
+    :made_bytes(bytes) => bytes[..]
+    else => none
+  }
+}
+
 pub type Bound = unbounded | inclusive(Value) | exclusive(Value)
 
 // An Int holds 18 digits in full.

@@ -140,22 +140,32 @@ fn check_demands(project: Path) {
   }
 }
 
-fn check_marker(project: Path) {
+// Checks what's printed by the example in README.md that starts with `start`.
+fn check_output(project: Path, start: Str, expected: Str) {
   expect_success(exec.run("stet new . tool empty", Start { folder: project }))
   add_package(project)
-  io.save("{project}/src/main.stet", between(io.read_text("README.md"), "// COPY people", "```"))
-  expect_success(exec.run("stet build src/main.stet --dev -o people", Start { folder: project }))
+  io.save("{project}/src/main.stet", between(io.read_text("README.md"), start, "```"))
+  expect_success(exec.run("stet build src/main.stet --dev -o example", Start { folder: project }))
 
-  program: Path = "{project}/people"
+  program: Path = "{project}/example"
   run = exec.run("{program}")
   expect_success(run)
-  if run.unchecked_output != "Ann\nNULL\n\\116ULL\n".bytes {
+  if run.unchecked_output != expected.bytes {
     panic("the example printed {run.unchecked_output.utf8_lossy()}")
   }
 }
 
+fn check_marker(project: Path) {
+  check_output(project, "// COPY people", "Ann\nNULL\n\\116ULL\n")
+}
+
+fn check_made_json(project: Path) {
+  check_output(project, "import json", "7\t" + `{"id":7,"tags":["a",null]}` + "\n")
+}
+
 fn main() {
   io.with_temp_folder(check_marker)
+  io.with_temp_folder(check_made_json)
   io.with_temp_folder(check_demands)
   io.with_temp_folder(check_streaming)
   io.with_temp_folder(check_waiting_page)

@@ -55,6 +55,8 @@ fn main() {
     Case { name: "a long marker", types: [:text], row: [:missing], missing_marker: long_marker },
     Case { name: "a long text", types: [:text], row: [:text(long)] },
     Case { name: "long bytes", types: [:bytes], row: [:bytes(long.bytes)] },
+    Case { name: "long made text", types: [:text], row: [:made_text(long)] },
+    Case { name: "long made bytes", types: [:bytes], row: [:made_bytes(copy long.bytes)] },
     Case { name: "a long element", types: [:array(:text)], row: [:array([:text(long)])] },
   ]
 

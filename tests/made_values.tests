@@ -16,6 +16,12 @@ test "a whole load can make text and bytes from each record" {
   texts = bulkload.write(column(:text), [1, 2], id => [:made_text("row {id}")])
   expect lines_of(texts) == ["row 1", "row 2"]
 
+  lists = bulkload.write(column(:array(:text)), [[1, 2]], ids => {
+    [:array(ids.map(id => :made_text("row {id}")))]
+  })
+
+  expect lines_of(lists) == [`{"row 1","row 2"}`]
+
   bytes = bulkload.write(column(:bytes), [u16(0xdead)], n => [:made_bytes(n.be_bytes().list())])
   expect lines_of(bytes) == [`\\xdead`]
 }
@@ -40,6 +46,16 @@ test "a caller's type can format itself as text" {
   hosts: List<Host> = [Host { number: 1 }, Host { number: 2 }]
   load = bulkload.write(column(:array(:text)), [hosts], list => [value(list)])
   expect lines_of(load) == [`{10.0.0.1,10.0.0.2}`]
+}
+
+test "text can be made at any depth, beside text that's borrowed" {
+  fields = column(:text) + column(:range(:text)) + column(:text)
+  load = bulkload.write(column(:array(:record(fields))), ["a"], name => {
+    span = between(:made_text("{name}1"), :made_text("{name}2"))
+    [:array([:record([value(name), span, value(Host { number: 3 })])])]
+  })
+
+  expect lines_of(load) == [`{"(a,\\"[a1,a2]\\",10.0.0.3)"}`]
 }
 
 fn made(text: Str) -> Value { :made_text(copy text) }

@@ -35,4 +35,6 @@ pub fn expect_refused(declared: Type, error: SetupError) {
 
 pub fn record_of(declared: Type) -> Type { :record([Field { name: "f", type: declared }]) }
 
-pub fn between(lower: Value, upper: Value) -> Value { :range(:inclusive(lower), :inclusive(upper)) }
+pub fn between(take lower: Value, take upper: Value) -> Value {
+  :range(:inclusive(lower), :inclusive(upper))
+}
