@@ -12,7 +12,8 @@ None.
    unless I abandon the load, and then I'm told how many didn't.
 6. A line number leads back to the record that the line was written from, even after the `Writer`
    has ended.
-7. Writing or rejecting a row takes at most a few times `max_row_bytes` in memory.
+7. Writing or rejecting a row takes at most a few times `max_row_bytes` in memory. As Wasm, that has
+   to fit at README.md's figure for the limit, and needn't at the default.
 8. A program is refused when it's checked unless it finishes or abandons each `Writer`, on every
    path, and doesn't use it afterwards. It also has to take each chunk from adding, flushing or
    finishing, so that no row goes missing by an oversight. A caller of `write` has nothing to end.

@@ -239,9 +239,16 @@ message to your record. The package doesn't check:
 | Field | Default | |
 |-|-|-|
 | `max_chunk_bytes` | 1 MiB | A row that's longer gets a chunk of its own. |
-| `max_row_bytes` | 10^9 | A longer row is rejected. Each level of nesting can double a value's size. However wide or deep a row is, its buffers hold at most six times this limit, plus about 500 bytes. |
+| `max_row_bytes` | 10^9 | A longer row is rejected. Each level of nesting can double a value's size. However wide or deep a row is, its buffers hold at most six times this limit, plus about 500 bytes. Lower it for Wasm. |
 | `rules` | `postgres` | The `Quoting` of arrays, records and ranges: brackets, separator, quote, escape, the word for a missing element, and other characters that need quotes. |
 | `missing_marker` | `\N` | What's written for a missing column. See below. |
+
+**As Wasm, lower `max_row_bytes` to 100,000,000.** The default is more than Wasm's memory can serve,
+so a huge row can stop your program with "ran out of memory" before it's rejected. That figure has
+been tried there on rows up to 40 levels deep, 1,000 columns wide and a million elements long, both
+just within it and far over it. The same rows ran out of memory at 300,000,000. Go lower still if
+your program holds much else, or its host limits its memory. `write` keeps all of a load's chunks, so
+stream a large load.
 
 To change a rule, write `Rules { ..postgres, array: Quoting { ..postgres.array, separator: '|' } }`.
 Rules that would be ambiguous fail with a `SetupError` before any row is written. Nothing checks that
@@ -358,7 +365,8 @@ What you get back:
   chunk. That's the language's rule for those types. test/callers.stet tries it on the streaming
   example above, and test/dropped_chunks.stet on each call that returns a chunk.
 - The real memory that it takes to reject a row. test/row_memory.stet allows ten times the limit, for
-  wide rows, long values, long arrays, JSON and a long marker.
+  wide rows, long values, long arrays, JSON and a long marker. test/wasm_rows.stet tries the limit
+  that's given for Wasm.
 
 The tests need no database. As a one-time check, some 23,000 generated rows of 900 random types were
 tried on PostgreSQL 15. Each row that loaded matched the same value built in SQL, and each that the
