@@ -67,3 +67,21 @@ test "`also_quoted` only adds its own characters to those that are quoted by def
   expect is_quoted == (is_quoted_by_default or setting.has(tag[1]))
   if " \t\n\r\u{b}\u{c}".has(tag[1]) { expect is_quoted }
 }
+
+const not_ascii = "also_quoted takes only ASCII characters"
+
+fn setup_message(declared: Type, array: Str, record: Str, range: Str) -> Text {
+  error = setup_error(column(declared), also_quoting(postgres, array, record, range))
+  if error is some(found) { "{found}" } else { "" }
+}
+
+test setup_message {
+  :array(:text), "\u{a0}", "", "" => not_ascii
+  record_of(:text), "", "é", ""   => not_ascii
+  :range(:text), "", "", "é"      => not_ascii
+}
+
+test "the `also_quoted` of a container that no column uses isn't checked" {
+  options = Options { rules: also_quoting(postgres, "", "é", "") }
+  expect row_outcome(column(:array(:text)), [:array([:text("a")])], options) == `{a}`
+}
