@@ -1,5 +1,7 @@
 import bulkload { Field, Options, Quoting, RangeQuoting, Rules, SetupError, Type, Value, postgres }
+import random
 import ./outcomes { record_of, row_outcome }
+import ./samples
 
 fn also_quoting(base: Rules, array: Str, record: Str, range: Str) -> Rules {
   Rules {
@@ -84,4 +86,49 @@ test setup_message {
 test "the `also_quoted` of a container that no column uses isn't checked" {
   options = Options { rules: also_quoting(postgres, "", "é", "") }
   expect row_outcome(column(:array(:text)), [:array([:text("a")])], options) == `{a}`
+}
+
+type Container = array | record | range
+
+fn has_container(declared: Type, container: Container) -> Bool {
+  match declared {
+    :array(element) => container is :array or has_container(element, container)
+    :record(fields) =>
+      container is :record or fields.any(field => has_container(field.type, container))
+    :range(bound) => container is :range or has_container(bound, container)
+    :required(inner) => has_container(inner, container)
+    else => false
+  }
+}
+
+fn also_quoting_more(base: Rules, container: Container, more: Str) -> Rules {
+  var rules = base
+  match container {
+    :array => rules.array.also_quoted.add(more)
+    :record => rules.record.also_quoted.add(more)
+    :range => rules.range.bounds.also_quoted.add(more)
+  }
+
+  rules
+}
+
+test "a character outside ASCII gets its own error where it's used, and never causes another" (
+  seed: u32,
+  container: Container,
+  text: Text,
+) {
+  var rng = random.new(seed)
+  more = if text.is_ascii() { "{text}é" } else { text }
+  for _ in 0..20 {
+    declared = samples.any_type(edit rng, 3)
+    base = if rng.below(2) == 0 { postgres } else { samples.any_rules(edit rng) }
+    before = setup_error(column(declared), base)
+    after = setup_error(column(declared), also_quoting_more(base, container, more))
+    if not has_container(declared, container) {
+      expect after == before
+    } else {
+      // Rules that have two faults may be refused for either.
+      expect after is some(error) and ("{error}" == not_ascii or error == before)
+    }
+  }
 }
