@@ -43,7 +43,8 @@ None.
 - Equal bounds are accepted, and NaN is above every other float, as in PostgreSQL.
 - A rejection names only the first problem in its row, and never repeats the value. A row is
   `:too_large` as soon as it's known to pass the limit, so a wrong value after that isn't found.
-- Only the quoting rules of containers that the columns use are checked.
+- Only the quoting rules of containers that the columns use are checked. If one's rules are ambiguous
+  and its `also_quoted` isn't ASCII either, the error is the one about ASCII.
 - A container's marks all have to differ, except that the escape may be the quote. So ranges can't be
   written as `]1,2[`.
 - A word for a missing element or an empty range is ambiguous if it has a character that needs

@@ -256,7 +256,8 @@ they're your database's rules.
 
 An element, a field or a bound is always quoted if it has white space: a space, a tab, a line feed, a
 carriage return, a vertical tab or a form feed. `also_quoted` only adds to those, and is empty by
-default.
+default. It takes only ASCII. Any other character fails the setup with `:non_ascii_also_quoted`, if
+your columns use that kind of container.
 
 ### The marker for a missing column
 Set `missing_marker` to the `NULL` of your `COPY` command. Nothing checks that they match.

@@ -43,6 +43,7 @@ pub type SetupError =
   | repeated_label
   | nul_in_label
   | invalid_missing_marker
+  | non_ascii_also_quoted
 
 SetupError is Shown {
   fn text(self) -> Text {
@@ -59,6 +60,7 @@ SetupError is Shown {
       :nul_in_label => "an enum's label can't contain a NUL character"
       :invalid_missing_marker =>
         `missing_marker has to be \N, or have no backslash, tab, line break or NUL`
+      :non_ascii_also_quoted => "also_quoted takes only ASCII characters"
     }
   }
 }
@@ -109,6 +111,7 @@ pub fn of_type(declared: Type, rules: Rules) -> Layout fails SetupError {
   match declared {
     :array(element) => :array(of_array(element, false, 1, rules))
     :record(fields) => {
+      check_also_quoted(rules.record)
       quoter = Quoter.new(rules.record) else fail :ambiguous_record_rules
       :record(RecordLayout { fields: of_fields(fields, rules), quoter })
     }
@@ -128,6 +131,10 @@ pub fn of_type(declared: Type, rules: Rules) -> Layout fails SetupError {
     :json => :scalar(:text, Demand.json)
     else => :scalar(declared, none)
   }
+}
+
+fn check_also_quoted(rules: Quoting) fails SetupError {
+  if not rules.also_quoted.is_ascii() { fail :non_ascii_also_quoted }
 }
 
 // A Set keeps the labels' order, and finds one quickly however many there are.
@@ -153,6 +160,8 @@ fn of_array(element: Type, is_required: Bool, dimensions: Int, rules: Rules) -> 
   if element is :required(inner) { return of_array(inner, true, dimensions, rules) }
   if element is :array(inner) { return of_array(inner, false, dimensions + 1, rules) }
 
+  check_also_quoted(rules.array)
+
   // With no word for it, an array of one missing element would look like an empty array.
   if rules.array.missing.is_empty() { fail :ambiguous_array_rules }
 
@@ -172,6 +181,7 @@ fn of_range(bound: Type, rules: Rules) -> RangeLayout fails SetupError {
   }
 
   range = rules.range
+  check_also_quoted(range.bounds)
   var bounds = copy range.bounds
   bounds.also_quoted.push(range.open_exclusive)
   bounds.also_quoted.push(range.close_exclusive)

@@ -15,6 +15,7 @@ pub data Quoting {
   doubles_quotes: Bool,
   // What's written, without quotes, for a missing element.
   missing: Text,
+  // It takes only ASCII.
   also_quoted: Text = "",
 }
 
@@ -32,9 +33,10 @@ pub type Quoter { pub readonly rules: Quoting, needs_quotes: AsciiSet, needs_esc
 
 // Returns none if a reader could take one thing for another under these rules.
 pub fn Quoter.new(take rules: Quoting) -> Quoter? {
+  proved require rules.also_quoted.is_ascii()
   claim if result is some(quoter) { quoter.rules == old rules }
 
-  if not rules.also_quoted.is_ascii() or not rules.is_word(rules.missing) { return none }
+  if not rules.is_word(rules.missing) { return none }
   if not are_distinct_marks(rules.marks()) { return none }
 
   needs_quotes = ascii_set_where(byte => rules.is_special(byte))

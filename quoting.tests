@@ -42,7 +42,6 @@ test "ambiguous rules are refused" {
     Quoting { ..like_array, missing: "a,b" },
     Quoting { ..like_array, missing: "no value" },
     Quoting { ..like_array, missing: "\u{0}" },
-    Quoting { ..like_array, also_quoted: "é" },
   )
 
   expect Quoter.new(rules) is none

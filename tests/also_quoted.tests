@@ -70,17 +70,15 @@ test "`also_quoted` only adds its own characters to those that are quoted by def
   if " \t\n\r\u{b}\u{c}".has(tag[1]) { expect is_quoted }
 }
 
-const not_ascii = "also_quoted takes only ASCII characters"
+test "a character outside ASCII is refused with an error of its own" {
+  (declared, rules) = each(
+    (Type.array(:text), also_quoting(postgres, "\u{a0}", "", "")),
+    (record_of(:text), also_quoting(postgres, "", "é", "")),
+    (Type.range(:text), also_quoting(postgres, "", "", "é")),
+  )
 
-fn setup_message(declared: Type, array: Str, record: Str, range: Str) -> Text {
-  error = setup_error(column(declared), also_quoting(postgres, array, record, range))
-  if error is some(found) { "{found}" } else { "" }
-}
-
-test setup_message {
-  :array(:text), "\u{a0}", "", "" => not_ascii
-  record_of(:text), "", "é", ""   => not_ascii
-  :range(:text), "", "", "é"      => not_ascii
+  expect setup_error(column(declared), rules) == :non_ascii_also_quoted
+  expect "{SetupError.non_ascii_also_quoted}" == "also_quoted takes only ASCII characters"
 }
 
 test "the `also_quoted` of a container that no column uses isn't checked" {
@@ -128,7 +126,7 @@ test "a character outside ASCII gets its own error where it's used, and never ca
       expect after == before
     } else {
       // Rules that have two faults may be refused for either.
-      expect after is some(error) and ("{error}" == not_ascii or error == before)
+      expect after is some(error) and (error == :non_ascii_also_quoted or error == before)
     }
   }
 }
