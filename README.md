@@ -245,10 +245,10 @@ message to your record. The package doesn't check:
 
 **As Wasm, lower `max_row_bytes` to 100,000,000.** The default is more than Wasm's memory can serve,
 so a huge row can stop your program with "ran out of memory" before it's rejected. That figure has
-been tried there on rows up to 40 levels deep, 1,000 columns wide and a million elements long, both
-just within it and far over it. The same rows ran out of memory at 300,000,000. Go lower still if
-your program holds much else, or its host limits its memory. `write` keeps all of a load's chunks, so
-stream a large load.
+been tried there on deep, wide and long rows, both within it and over it: up to 40 levels, 1,000
+columns, a million elements, or one value that fills the row. The same trial ran out of memory at
+300,000,000. Go lower still if your program holds much else, or its host limits its memory. `write`
+keeps all of a load's chunks, so stream a large load.
 
 To change a rule, write `Rules { ..postgres, array: Quoting { ..postgres.array, separator: '|' } }`.
 Rules that would be ambiguous fail with a `SetupError` before any row is written. Nothing checks that
