@@ -1,7 +1,7 @@
 import bulkload { Field, Options, Quoting, RangeQuoting, Rules, SetupError, Type, Value, postgres }
 import random
-import ./outcomes { record_of, row_outcome }
-import ./samples
+import ./helpers/outcomes { record_of, row_outcome }
+import ./helpers/samples
 
 fn also_quoting(base: Rules, array: Str, record: Str, range: Str) -> Rules {
   Rules {

@@ -1,5 +1,5 @@
 import bulkload { Type, Value }
-import ./outcomes { between, expect_refused, outcome }
+import ./helpers/outcomes { between, expect_refused, outcome }
 
 const level = Type.enum(["low", "high", "NULL", ""])
 

@@ -1,8 +1,8 @@
 import bulkload { Field, JsonProblem }
 import random
-import ./model { is_json }
-import ./outcomes { between, outcome }
-import ./samples
+import ./helpers/model { is_json }
+import ./helpers/outcomes { between, outcome }
+import ./helpers/samples
 
 const columns: List<Field> = [Field { name: "c", type: :json }]
 

@@ -1,6 +1,6 @@
 import bulkload { Places, Type }
-import ./model { digits_needed }
-import ./outcomes { between, expect_refused, outcome }
+import ./helpers/model { digits_needed }
+import ./helpers/outcomes { between, expect_refused, outcome }
 
 fn as_numeric(p: Int, s: Int, units: Int, places: Places) -> Text {
   outcome(:limited_numeric(p, s), :decimal(units, places))

@@ -1,5 +1,5 @@
 import bulkload { Type }
-import ./outcomes { between, expect_refused, outcome }
+import ./helpers/outcomes { between, expect_refused, outcome }
 
 fn as_element(text: Str) -> Text { outcome(:array(:limited_text(3)), :array([:text(text)])) }
 

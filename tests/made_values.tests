@@ -2,8 +2,8 @@
 import bulkload { Bound, Field, Options, ToValue, Type, Value, value }
 import json { Json }
 import random { Rng }
-import ./outcomes { between, outcome, row_outcome }
-import ./samples
+import ./helpers/outcomes { between, outcome, row_outcome }
+import ./helpers/samples
 
 fn lines_of(load: bulkload.Load) -> List<Text> {
   expect load.rejections.is_empty()

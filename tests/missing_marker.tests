@@ -1,5 +1,5 @@
 import bulkload { Field, Options, SetupError, Type, Value, Writer }
-import ./outcomes { row_outcome }
+import ./helpers/outcomes { row_outcome }
 
 const columns: List<Field> = [
   Field { name: "id", type: :int32 },

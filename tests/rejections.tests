@@ -1,8 +1,8 @@
 import bulkload { Field, Problem, Type, Writer }
 import random
-import ./model { digits_needed, fits, without_required }
-import ./reader { Tree }
-import ./samples
+import ./helpers/model { digits_needed, fits, without_required }
+import ./helpers/reader { Tree }
+import ./helpers/samples
 
 // A value inside a row. `parent` is the container that it's directly in.
 data Place { declared: Type, tree: Tree, parent: Tree = :missing }

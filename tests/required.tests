@@ -1,5 +1,5 @@
 import bulkload { Field, Type, Value }
-import ./outcomes { between, outcome, record_of, row_outcome }
+import ./helpers/outcomes { between, outcome, record_of, row_outcome }
 
 const address: List<Field> = [
   Field { name: "city", type: :required(:text) },

@@ -1,8 +1,8 @@
 import bulkload { Field, Options, Quoting, RangeQuoting, Rules, Type, Value, Writer, postgres }
 import random { Rng }
-import ./model { fits, is_accepted, plain, plain_field }
-import ./reader
-import ./samples
+import ./helpers/model { fits, is_accepted, plain, plain_field }
+import ./helpers/reader
+import ./helpers/samples
 
 // Each container has other marks than in PostgreSQL, and escapes in another way.
 const unusual = Rules {

@@ -1,9 +1,9 @@
 import bulkload { Type }
 import random
-import ./model { fits }
-import ./outcomes { between, outcome }
-import ./reader { Span }
-import ./samples
+import ./helpers/model { fits }
+import ./helpers/outcomes { between, outcome }
+import ./helpers/reader { Span }
+import ./helpers/samples
 
 const grouped = "A0EEBC99-9C0B-4EF8-BB6D-6BB9BD380A11"
 const ungrouped = "a0eebc999c0b4ef8bb6d6bb9bd380a11"
