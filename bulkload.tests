@@ -1,4 +1,5 @@
 import time
+import ./tests/helpers/shapes { one_column }
 
 data Reading { sensor: Text, level: Int }
 
@@ -47,7 +48,7 @@ test "the caller's quoting rules are used" {
   }
 
   options = Options { rules: Rules { ..postgres, array } }
-  list = [Field { name: "list", type: :array(:text) }]
+  list = one_column(:array(:text))
   load =
     write(list, ["it's", "NIL", "NULL", "a,b"], word => [:array([:text(word), :missing])], options)
   expect texts(load) == ["<'it''s'|nil>\n<'NIL'|nil>\n<NULL|nil>\n<a,b|nil>\n"]

@@ -1,5 +1,6 @@
 import ./layout { postgres }
-import ./values { Field, Type }
+import ./tests/helpers/shapes { half_open_range, record_of }
+import ./values { Type }
 
 fn written(declared: Type, value: Value, rules: layout.Rules = postgres) -> Text {
   var encoder = Encoder.new(1000)
@@ -11,10 +12,6 @@ fn written(declared: Type, value: Value, rules: layout.Rules = postgres) -> Text
 fn refusal(declared: Type, value: Value) -> Text {
   text = written(declared, value) catch Flaw(flaw) { return "{flaw.path}: {flaw.problem}" }
   "accepted as {text}"
-}
-
-fn record_of(types: [Type]) -> Type {
-  :record(List.filled_by(types.size, i => Field { name: "f{i}", type: types[i] }))
 }
 
 test "a record keeps missing, empty and NULL apart" {
@@ -113,11 +110,9 @@ test "types and rules that can't work are refused" {
   expect layout.of_type(grid, no_word) fails :ambiguous_array_rules
 }
 
-fn between(lower: Value, upper: Value) -> Value { :range(:inclusive(lower), :exclusive(upper)) }
-
 test "a range shows which bounds it includes" {
   numbers = Type.range(:int32)
-  expect written(numbers, between(:int(1), :int(5))) == "[1,5)"
+  expect written(numbers, half_open_range(:int(1), :int(5))) == "[1,5)"
   expect written(numbers, :range(:exclusive(:int(1)), :inclusive(:int(5)))) == "(1,5]"
   expect written(numbers, :range(:unbounded, :unbounded)) == "(,)"
   expect written(numbers, :empty_range) == "empty"
@@ -126,7 +121,7 @@ test "a range shows which bounds it includes" {
 test "a range keeps unbounded, empty and NULL apart" {
   words = Type.range(:text)
   expect written(words, :range(:inclusive(:text("")), :unbounded)) == `["",)`
-  expect written(words, between(:text("NULL"), :text("empty"))) == `[NULL,empty)`
+  expect written(words, half_open_range(:text("NULL"), :text("empty"))) == `[NULL,empty)`
 }
 
 test "a bound with any of the four brackets is quoted" {
@@ -136,20 +131,24 @@ test "a bound with any of the four brackets is quoted" {
 }
 
 test "a range is quoted inside an array" {
-  spans = Value.array([between(:int(1), :int(2)), :empty_range, :missing])
+  spans = Value.array([half_open_range(:int(1), :int(2)), :empty_range, :missing])
   expect written(:array(:range(:int64)), spans) == `{"[1,2)",empty,NULL}`
 }
 
 test "a range with a bad bound is refused" {
   numbers = Type.range(:int32)
   expect refusal(numbers, :int(1)) == ": expected range, but found int"
-  expect refusal(numbers, between(:int(1), :text("2"))) == ".upper: expected int32, but found text"
-  expect written(numbers, between(:missing, :int(1))) fails Flaw {
+  expect refusal(numbers, half_open_range(:int(1), :text("2")))
+    == ".upper: expected int32, but found text"
+  expect written(numbers, half_open_range(:missing, :int(1))) fails Flaw {
     path: ".lower",
     problem: :missing_bound,
   }
 
-  expect written(numbers, between(:int(2), :int(1))) fails Flaw { problem: :reversed_range, .. }
+  expect written(numbers, half_open_range(:int(2), :int(1))) fails Flaw {
+    problem: :reversed_range,
+    ..,
+  }
 }
 
 test "ambiguous rules for ranges are refused" {

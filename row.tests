@@ -1,13 +1,13 @@
-import ./values { Field, Type }
+import ./tests/helpers/shapes { columns_of }
+import ./values { Type }
 
-fn writer_for(columns: [Field], max_bytes: Int, marker: Str = `\N`) -> RowWriter {
+fn writer_for(types: [Type], max_bytes: Int, marker: Str = `\N`) -> RowWriter {
   checked = Marker.new(marker) else panic("not a marker")
-  RowWriter.new(layout.of_fields(columns, layout.postgres), checked, max_bytes)
+  RowWriter.new(layout.of_fields(columns_of(types), layout.postgres), checked, max_bytes)
 }
 
 fn line_of(types: [Type], row: [Value], max_bytes: Int = 1000) -> Text {
-  columns = List.filled_by(types.size, i => Field { name: "c{i}", type: types[i] })
-  var writer = writer_for(columns, max_bytes)
+  var writer = writer_for(types, max_bytes)
   writer.write(row)
   writer.line.utf8_lossy()
 }
@@ -42,8 +42,7 @@ test "the size limit counts the escapes and the newline" {
 }
 
 test "a wide row is rejected as soon as it's too long" {
-  columns = List.filled(1000, Field { name: "c", type: :array(:text) })
-  var writer = writer_for(columns, 100)
+  var writer = writer_for(List.filled(1000, Type.array(:text)), 100)
   value = each(Value.missing, :array([:text(`"`)]))
   expect writer.write(List.filled(1000, value)) fails Flaw { path: "", problem: :too_large(100) }
   expect writer.line.size <= 110
@@ -51,8 +50,7 @@ test "a wide row is rejected as soon as it's too long" {
 
 test "a long value is rejected before it's copied, and its type still comes first" {
   long = "a".repeat(2000)
-  columns = [Field { name: "c", type: :text }]
-  var writer = writer_for(columns, 100)
+  var writer = writer_for([:text], 100)
   expect writer.write([:text(long)]) fails Flaw { path: "", problem: :too_large(100) }
   expect writer.line.is_empty() and writer.encoder.text.is_empty()
 
@@ -60,7 +58,7 @@ test "a long value is rejected before it's copied, and its type still comes firs
 }
 
 test "a long marker is rejected before it's copied" {
-  var writer = writer_for([Field { name: "c", type: :text }], 100, "a".repeat(2000))
+  var writer = writer_for([:text], 100, "a".repeat(2000))
   expect writer.write([:missing]) fails Flaw { path: "", problem: :too_large(100) }
   expect writer.line.is_empty()
 }

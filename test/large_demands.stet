@@ -1,11 +1,11 @@
 // Checks very large values against their demands, and prints how long each takes. It takes their
 // size in bytes as an optional argument.
-import bulkload { Field, Problem, Type, Value }
+import bulkload { Problem, Type, Value }
+import /tests/helpers/shapes { closed_range, one_column }
 
 fn expect_problem(name: Str, declared: Type, value: Value, expected: Problem?) {
   start = Clock.monotonic()
-  columns = [Field { name: "column", type: declared }]
-  load = bulkload.write(columns, [0], _ => [value]) catch e { panic("{name}: {e}") }
+  load = bulkload.write(one_column(declared), [0], _ => [value]) catch e { panic("{name}: {e}") }
   if load.rejections.first()?.problem != expected { panic("{name}: {load.rejections}") }
   Console.print("{name}: {Clock.monotonic() - start}")
 }
@@ -32,7 +32,7 @@ fn check_json(size: Int) {
 fn check_labels(count: Int) {
   labels = List.filled_by(count, i => "label {i}")
   last = Value.text(labels[count - 1])
-  ranges = labels.map(label => Value.range(:inclusive(:text(label)), :inclusive(last)))
+  ranges = labels.map(label => closed_range(:text(label), last))
   expect_problem("{count} labels", :array(:range(:enum(labels))), :array(ranges), none)
 }
 

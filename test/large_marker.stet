@@ -1,11 +1,12 @@
 // Writes a missing column, and text that's spelled like the marker, when the marker is very long.
 // It takes the marker's size in bytes as an optional argument.
-import bulkload { Field, Options, Value }
+import bulkload { Options, Value }
+import /tests/helpers/shapes { one_column }
 
 fn main() {
   size = if Env.args() is [arg] { arg.to_int() else panic("not a number") } else { 50_000_000 }
   marker = "N".repeat(size)
-  columns = [Field { name: "column", type: :text }]
+  columns = one_column(:text)
   values: List<Value> = [:missing, :text(marker)]
 
   start = Clock.monotonic()

@@ -1,7 +1,8 @@
 // Gives a Writer rows that are far over the size limit, each in a different way, and checks that
 // rejecting them adds no more than a few times that limit to the process's peak memory.
-import bulkload { Field, Options, Quoting, Rules, Type, Value, Writer, postgres }
+import bulkload { Options, Quoting, Rules, Type, Value, Writer, postgres }
 import unix { Process }
+import /tests/helpers/shapes { columns_of, record_of }
 
 const limit = 1_000_000
 const allowed_growth = 10 * limit
@@ -18,7 +19,7 @@ data Case {
 fn wide_row() -> Case {
   var declared = Type.text, value = Value.text(`"`)
   for _ in 0..18 {
-    declared = :record([Field { name: "f", type: declared }])
+    declared = record_of([declared])
     value = :record([value])
   }
 
@@ -67,7 +68,7 @@ fn main() {
   // The peak never falls, so all that isn't being measured is allocated first.
   var writers = List<Writer>()
   for case in cases {
-    columns = case.types.map(declared => Field { name: "column", type: declared })
+    columns = columns_of(case.types)
     options = Options {
       rules: case.rules,
       max_row_bytes: limit,

@@ -1,7 +1,8 @@
 import bulkload { Field, Options, Quoting, RangeQuoting, Rules, SetupError, Type, Value, postgres }
 import random
-import ./helpers/outcomes { record_of, row_outcome }
+import ./helpers/outcomes { row_outcome }
 import ./helpers/samples
+import ./helpers/shapes { half_open_range, one_column, record_of }
 
 fn also_quoting(base: Rules, array: Str, record: Str, range: Str) -> Rules {
   Rules {
@@ -14,11 +15,9 @@ fn also_quoting(base: Rules, array: Str, record: Str, range: Str) -> Rules {
   }
 }
 
-fn column(declared: Type) -> List<Field> { [Field { name: "c", type: declared }] }
-
 fn tags_with_bar(tags: List<Text?>) -> Text {
   rules = Rules { ..postgres, array: Quoting { ..postgres.array, also_quoted: "|" } }
-  row_outcome(column(:array(:text)), [bulkload.value(tags)], Options { rules })
+  row_outcome(one_column(:array(:text)), [bulkload.value(tags)], Options { rules })
 }
 
 test tags_with_bar {
@@ -29,11 +28,12 @@ test tags_with_bar {
 
 test "white space is quoted in records and ranges when `also_quoted` is empty" {
   options = Options { rules: also_quoting(postgres, "", "", "") }
-  pair = Type.record(column(:text) + column(:text))
-  expect row_outcome(column(pair), [:record([:text(" a"), :text(" ")])], options) == `(" a"," ")`
+  pair = record_of([:text, :text])
+  expect row_outcome(one_column(pair), [:record([:text(" a"), :text(" ")])], options)
+    == `(" a"," ")`
 
-  span = Value.range(:inclusive(:text(" a")), :exclusive(:text("b ")))
-  expect row_outcome(column(:range(:text)), [span], options) == `[" a","b ")`
+  span = half_open_range(:text(" a"), :text("b "))
+  expect row_outcome(one_column(:range(:text)), [span], options) == `[" a","b ")`
 }
 
 // The error that a load with no records fails with, if any.
@@ -45,13 +45,14 @@ fn setup_error(columns: [Field], rules: Rules) -> SetupError? {
 test "a word with white space is ambiguous when `also_quoted` is empty" {
   bare = also_quoting(postgres, "", "", "")
   array = Quoting { ..bare.array, missing: "NOT SET" }
-  expect setup_error(column(:array(:text)), Rules { ..bare, array }) == :ambiguous_array_rules
+  expect setup_error(one_column(:array(:text)), Rules { ..bare, array }) == :ambiguous_array_rules
 
   record = Quoting { ..bare.record, missing: "NOT SET" }
-  expect setup_error(column(record_of(:text)), Rules { ..bare, record }) == :ambiguous_record_rules
+  expect setup_error(one_column(record_of([:text])), Rules { ..bare, record })
+    == :ambiguous_record_rules
 
   range = RangeQuoting { ..bare.range, empty: "no range" }
-  expect setup_error(column(:range(:text)), Rules { ..bare, range }) == :ambiguous_range_rules
+  expect setup_error(one_column(:range(:text)), Rules { ..bare, range }) == :ambiguous_range_rules
 }
 
 test "`also_quoted` only adds its own characters to those that are quoted by default" {
@@ -59,13 +60,13 @@ test "`also_quoted` only adds its own characters to those that are quoted by def
   setting = each("", "|", "-\t")
   (declared, value) = each(
     (Type.array(:text), Value.array([:text(tag)])),
-    (record_of(:text), Value.record([:text(tag)])),
+    (record_of([:text]), Value.record([:text(tag)])),
     (Type.range(:text), Value.range(:inclusive(:text(tag)), :unbounded)),
   )
 
   rules = also_quoting(postgres, setting, setting, setting)
-  is_quoted = row_outcome(column(declared), [value], Options { rules })[1] == '"'
-  is_quoted_by_default = row_outcome(column(declared), [value])[1] == '"'
+  is_quoted = row_outcome(one_column(declared), [value], Options { rules })[1] == '"'
+  is_quoted_by_default = row_outcome(one_column(declared), [value])[1] == '"'
   expect is_quoted == (is_quoted_by_default or setting.has(tag[1]))
   if " \t\n\r\u{b}\u{c}".has(tag[1]) { expect is_quoted }
 }
@@ -73,17 +74,17 @@ test "`also_quoted` only adds its own characters to those that are quoted by def
 test "a character outside ASCII is refused with an error of its own" {
   (declared, rules) = each(
     (Type.array(:text), also_quoting(postgres, "\u{a0}", "", "")),
-    (record_of(:text), also_quoting(postgres, "", "é", "")),
+    (record_of([:text]), also_quoting(postgres, "", "é", "")),
     (Type.range(:text), also_quoting(postgres, "", "", "é")),
   )
 
-  expect setup_error(column(declared), rules) == :non_ascii_also_quoted
+  expect setup_error(one_column(declared), rules) == :non_ascii_also_quoted
   expect "{SetupError.non_ascii_also_quoted}" == "also_quoted takes only ASCII characters"
 }
 
 test "the `also_quoted` of a container that no column uses isn't checked" {
   options = Options { rules: also_quoting(postgres, "", "é", "") }
-  expect row_outcome(column(:array(:text)), [:array([:text("a")])], options) == `{a}`
+  expect row_outcome(one_column(:array(:text)), [:array([:text("a")])], options) == `{a}`
 }
 
 type Container = array | record | range
@@ -120,8 +121,8 @@ test "a character outside ASCII gets its own error where it's used, and never ca
   for _ in 0..20 {
     declared = samples.any_type(edit rng, 3)
     base = if rng.below(2) == 0 { postgres } else { samples.any_rules(edit rng) }
-    before = setup_error(column(declared), base)
-    after = setup_error(column(declared), also_quoting_more(base, container, more))
+    before = setup_error(one_column(declared), base)
+    after = setup_error(one_column(declared), also_quoting_more(base, container, more))
     if not has_container(declared, container) {
       expect after == before
     } else {

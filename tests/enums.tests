@@ -1,5 +1,6 @@
 import bulkload { Type, Value }
-import ./helpers/outcomes { between, expect_refused, outcome }
+import ./helpers/outcomes { expect_refused, outcome }
+import ./helpers/shapes { closed_range }
 
 const level = Type.enum(["low", "high", "NULL", ""])
 
@@ -16,12 +17,12 @@ test "a value has to equal a label exactly" {
 
 test "bounds are ordered as the labels are listed" {
   levels = Type.range(each(level, :required(level)))
-  expect outcome(levels, between(:text("low"), :text("high"))) == "[low,high]"
-  expect outcome(levels, between(:text("high"), :text("high"))) == "[high,high]"
+  expect outcome(levels, closed_range(:text("low"), :text("high"))) == "[low,high]"
+  expect outcome(levels, closed_range(:text("high"), :text("high"))) == "[high,high]"
   expect outcome(levels, :range(:exclusive(:text("")), :unbounded)) == `("",)`
-  expect outcome(levels, between(:text("high"), :text("low")))
+  expect outcome(levels, closed_range(:text("high"), :text("low")))
     == "c: the lower bound is above the upper bound"
-  expect outcome(levels, between(:text("high"), :text("Low")))
+  expect outcome(levels, closed_range(:text("high"), :text("Low")))
     == "c.upper: the text isn't one of the enum's labels"
 }
 

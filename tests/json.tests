@@ -1,13 +1,12 @@
-import bulkload { Field, JsonProblem }
+import bulkload { JsonProblem }
 import random
 import ./helpers/model { is_json }
-import ./helpers/outcomes { between, outcome }
+import ./helpers/outcomes { outcome }
 import ./helpers/samples
-
-const columns: List<Field> = [Field { name: "c", type: :json }]
+import ./helpers/shapes { closed_range, one_column }
 
 fn problem_in(text: Str) -> JsonProblem? {
-  load = bulkload.write(columns, [0], _ => [:text(text)]) catch e { panic("{e}") }
+  load = bulkload.write(one_column(:json), [0], _ => [:text(text)]) catch e { panic("{e}") }
   rejection = try load.rejections.first()
   :invalid_json(problem) = rejection.problem else panic("{rejection}")
   problem
@@ -67,7 +66,7 @@ test "JSON's null isn't missing" {
 }
 
 test "bounds of JSON aren't compared" {
-  expect outcome(:range(:json), between(:text("2"), :text("1"))) == "[2,1]"
+  expect outcome(:range(:json), closed_range(:text("2"), :text("1"))) == "[2,1]"
 }
 
 test "generated JSON is judged as by Stet's own parser" (seed: u32) {

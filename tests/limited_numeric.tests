@@ -1,6 +1,7 @@
 import bulkload { Places, Type }
 import ./helpers/model { digits_needed }
-import ./helpers/outcomes { between, expect_refused, outcome }
+import ./helpers/outcomes { expect_refused, outcome }
+import ./helpers/shapes { closed_range }
 
 fn as_numeric(p: Int, s: Int, units: Int, places: Places) -> Text {
   outcome(:limited_numeric(p, s), :decimal(units, places))
@@ -55,7 +56,7 @@ test "a limited numeric takes only decimals" {
 
 test "bounds of a limited numeric are compared like other numbers" {
   prices = Type.range(:limited_numeric(5, 2))
-  expect outcome(prices, between(:decimal(15, 1), :decimal(2, 0))) == "[1.5,2]"
-  expect outcome(prices, between(:decimal(2, 0), :decimal(15, 1)))
+  expect outcome(prices, closed_range(:decimal(15, 1), :decimal(2, 0))) == "[1.5,2]"
+  expect outcome(prices, closed_range(:decimal(2, 0), :decimal(15, 1)))
     == "c: the lower bound is above the upper bound"
 }

@@ -1,5 +1,6 @@
 import bulkload { Type }
-import ./helpers/outcomes { between, expect_refused, outcome }
+import ./helpers/outcomes { expect_refused, outcome }
+import ./helpers/shapes { closed_range }
 
 fn as_element(text: Str) -> Text { outcome(:array(:limited_text(3)), :array([:text(text)])) }
 
@@ -25,7 +26,7 @@ test "limited text takes only text" {
 
 test "bounds of limited text are measured, but not compared" {
   words = Type.range(:limited_text(1))
-  expect outcome(words, between(:text("b"), :text("a"))) == "[b,a]"
-  expect outcome(words, between(:text("a"), :text("bb")))
+  expect outcome(words, closed_range(:text("b"), :text("a"))) == "[b,a]"
+  expect outcome(words, closed_range(:text("a"), :text("bb")))
     == "c.upper: the text is longer than 1 character"
 }

@@ -1,28 +1,27 @@
 // Text and bytes that are made while a record is turned into its values.
-import bulkload { Bound, Field, Options, ToValue, Type, Value, value }
+import bulkload { Bound, Options, ToValue, Type, Value, value }
 import json { Json }
 import random { Rng }
-import ./helpers/outcomes { between, outcome, row_outcome }
+import ./helpers/outcomes { outcome, row_outcome }
 import ./helpers/samples
+import ./helpers/shapes { closed_range, one_column, record_of }
 
 fn lines_of(load: bulkload.Load) -> List<Text> {
   expect load.rejections.is_empty()
   load.chunks.flat_map(chunk => chunk.bytes.utf8_lossy().lines().map(line => copy line))
 }
 
-fn column(declared: Type) -> List<Field> { [Field { name: "c", type: declared }] }
-
 test "a whole load can make text and bytes from each record" {
-  texts = bulkload.write(column(:text), [1, 2], id => [:made_text("row {id}")])
+  texts = bulkload.write(one_column(:text), [1, 2], id => [:made_text("row {id}")])
   expect lines_of(texts) == ["row 1", "row 2"]
 
-  lists = bulkload.write(column(:array(:text)), [[1, 2]], ids => {
+  lists = bulkload.write(one_column(:array(:text)), [[1, 2]], ids => {
     [:array(ids.map(id => :made_text("row {id}")))]
   })
 
   expect lines_of(lists) == [`{"row 1","row 2"}`]
 
-  bytes = bulkload.write(column(:bytes), [u16(0xdead)], n => [:made_bytes(n.be_bytes().list())])
+  bytes = bulkload.write(one_column(:bytes), [u16(0xdead)], n => [:made_bytes(n.be_bytes().list())])
   expect lines_of(bytes) == [`\\xdead`]
 }
 
@@ -32,7 +31,7 @@ Post is Json
 
 test "a record can be turned into JSON for a JSON column" {
   posts = [Post { id: 7, tags: ["a", none] }]
-  load = bulkload.write(column(:json), posts, post => [:made_text(json.encode(post))])
+  load = bulkload.write(one_column(:json), posts, post => [:made_text(json.encode(post))])
   expect lines_of(load) == [`{"id":7,"tags":["a",null]}`]
 }
 
@@ -44,14 +43,14 @@ Host is ToValue {
 
 test "a caller's type can format itself as text" {
   hosts: List<Host> = [Host { number: 1 }, Host { number: 2 }]
-  load = bulkload.write(column(:array(:text)), [hosts], list => [value(list)])
+  load = bulkload.write(one_column(:array(:text)), [hosts], list => [value(list)])
   expect lines_of(load) == [`{10.0.0.1,10.0.0.2}`]
 }
 
 test "text can be made at any depth, beside text that's borrowed" {
-  fields = column(:text) + column(:range(:text)) + column(:text)
-  load = bulkload.write(column(:array(:record(fields))), ["a"], name => {
-    span = between(:made_text("{name}1"), :made_text("{name}2"))
+  item = record_of([:text, :range(:text), :text])
+  load = bulkload.write(one_column(:array(item)), ["a"], name => {
+    span = closed_range(:made_text("{name}1"), :made_text("{name}2"))
     [:array([:record([value(name), span, value(Host { number: 3 })])])]
   })
 
@@ -64,11 +63,12 @@ test "made text is checked, quoted and escaped as other text is" {
   expect outcome(:limited_text(5), made("row 9")) == "row 9"
   expect outcome(:limited_text(5), made("row 10")) == "c: the text is longer than 5 characters"
   expect outcome(:array(:text), :array([made("NULL")])) == `{"NULL"}`
-  expect row_outcome(column(:text), [made("NULL")], Options { missing_marker: "NULL" }) == `\116ULL`
+  expect row_outcome(one_column(:text), [made("NULL")], Options { missing_marker: "NULL" })
+    == `\116ULL`
   expect outcome(:int32, made("7")) == "c: expected int32, but found text"
 
   statuses = Type.range(:enum(["new", "paid", "sent"]))
-  expect outcome(statuses, between(made("sent"), made("new")))
+  expect outcome(statuses, closed_range(made("sent"), made("new")))
     == "c: the lower bound is above the upper bound"
 }
 
@@ -104,8 +104,8 @@ test "a row has the same line or rejection, whichever of its parts are made" (se
     for _ in 0..8 {
       tree = samples.any_tree(edit rng, declared)
       held = samples.value_of(tree)
-      expect row_outcome(column(declared), [partly_made(edit rng, held)], options)
-        == row_outcome(column(declared), [held], options)
+      expect row_outcome(one_column(declared), [partly_made(edit rng, held)], options)
+        == row_outcome(one_column(declared), [held], options)
     }
   }
 }

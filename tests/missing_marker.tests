@@ -1,5 +1,6 @@
 import bulkload { Field, Options, SetupError, Type, Value, Writer }
 import ./helpers/outcomes { row_outcome }
+import ./helpers/shapes { columns_of, one_column, record_of }
 
 const columns: List<Field> = [
   Field { name: "id", type: :int32 },
@@ -26,12 +27,7 @@ test marked {
 expect row_outcome(columns, ann()) == `1→Ann→\N`
 
 test "the marker is only for whole columns" {
-  address = [Field { name: "city", type: :text }, Field { name: "zip", type: :text }]
-  nested = [
-    Field { name: "tags", type: :array(:text) },
-    Field { name: "address", type: :record(address.list()) },
-  ]
-
+  nested = columns_of([:array(:text), record_of([:text, :text])])
   options = Options { missing_marker: "<none>" }
   row: List<Value> = [:array([:text("a"), :missing]), :record([:text("Oslo"), :missing])]
   expect row_outcome(nested, row, options) == `{a,NULL}→(Oslo,)`
@@ -100,7 +96,7 @@ test "the marker counts toward a chunk's limit, in whole and streamed loads" {
 }
 
 fn lookalike(missing_marker: Str, declared: Type, value: Value) -> Text {
-  row_outcome([Field { name: "c", type: declared }], [value], Options { missing_marker })
+  row_outcome(one_column(declared), [value], Options { missing_marker })
 }
 
 // A value that's spelled like the marker is never read as missing, whatever its type.

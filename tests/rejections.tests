@@ -1,8 +1,9 @@
-import bulkload { Field, Problem, Type, Writer }
+import bulkload { Problem, Type, Writer }
 import random
 import ./helpers/model { digits_needed, fits, without_required }
 import ./helpers/reader { Tree }
 import ./helpers/samples
+import ./helpers/shapes { one_column }
 
 // A value inside a row. `parent` is the container that it's directly in.
 data Place { declared: Type, tree: Tree, parent: Tree = :missing }
@@ -60,7 +61,7 @@ fn Place.has(self, problem: Problem) -> Bool {
 
 test "a rejection's path leads to a value that has its problem" (seed: u32) {
   var rng = random.new(seed)
-  columns: List<Field> = [Field { name: "column", type: samples.any_type(edit rng, 4) }]
+  columns = one_column(samples.any_type(edit rng, 4))
   var writer = Writer.new(columns) catch _ { panic("the samples' types are sound") }
   for _ in 0..50 {
     tree = samples.any_tree(edit rng, columns[0].type)

@@ -1,5 +1,6 @@
 import bulkload { Field, Type, Value }
-import ./helpers/outcomes { between, outcome, record_of, row_outcome }
+import ./helpers/outcomes { outcome, row_outcome }
+import ./helpers/shapes { closed_range, one_column, record_of }
 
 const address: List<Field> = [
   Field { name: "city", type: :required(:text) },
@@ -29,12 +30,12 @@ test "an empty container isn't missing, and needn't have required parts" {
   expect outcome(:required(:array(:text)), :array([])) == `{}`
   expect outcome(:required(:array(:text)), :array([:missing])) == `{NULL}`
   expect outcome(:required(:range(:int32)), :empty_range) == "empty"
-  expect outcome(:required(record_of(:text)), :record([:missing])) == "()"
+  expect outcome(:required(record_of([:text])), :record([:missing])) == "()"
 }
 
 test "a missing container is rejected if it's required, and not if its parts are" {
   part = Type.required(:text)
-  declared = each(Type.array(part), record_of(part), Type.range(part))
+  declared = each(Type.array(part), record_of([part]), Type.range(part))
   expect outcome(declared, :missing) == `\N`
   expect outcome(:required(declared), :missing) == "c: a required value is missing"
   expect outcome(:required(:required(declared)), :missing) == "c: a required value is missing"
@@ -43,10 +44,10 @@ test "a missing container is rejected if it's required, and not if its parts are
 test "required changes nothing on a range's bound" {
   value = each(
     Value.range(:unbounded, :unbounded),
-    between(:int(1), :int(2)),
-    between(:int(2), :int(1)),
-    between(:missing, :int(1)),
-    between(:int(1), :int(2_147_483_647)),
+    closed_range(:int(1), :int(2)),
+    closed_range(:int(2), :int(1)),
+    closed_range(:missing, :int(1)),
+    closed_range(:int(1), :int(2_147_483_647)),
   )
 
   expect outcome(:range(:required(:int32)), value) == outcome(:range(:int32), value)
@@ -64,7 +65,7 @@ test "an array's dimensions are counted through required" {
   var declared = Type.int32
   for _ in 0..6 { declared = :required(:array(declared)) }
   expect outcome(declared, :array([])) == `{}`
-  expect bulkload.write([Field { name: "c", type: :array(declared) }], [0], _ => [
+  expect bulkload.write(one_column(:array(declared)), [0], _ => [
     :missing,
   ]) fails :too_many_dimensions
 }

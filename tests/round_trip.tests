@@ -3,6 +3,7 @@ import random { Rng }
 import ./helpers/model { fits, is_accepted, plain, plain_field }
 import ./helpers/reader
 import ./helpers/samples
+import ./helpers/shapes { columns_of }
 
 // Each container has other marks than in PostgreSQL, and escapes in another way.
 const unusual = Rules {
@@ -32,8 +33,7 @@ const unusual = Rules {
 }
 
 fn any_columns(edit rng: Rng) -> List<Field> {
-  types = List.filled_by(1 + rng.below(2), _ => samples.any_type(edit rng, 4))
-  types.map(declared => Field { name: "column", type: declared })
+  columns_of(List.filled_by(1 + rng.below(2), _ => samples.any_type(edit rng, 4)))
 }
 
 fn expect_round_trip(edit rng: Rng, columns: [Field], rules: Rules, marker: Str = `\N`) {
@@ -91,7 +91,7 @@ test "rows read back under any marker" (seed: u32, is_unusual: Bool) {
   var rng = random.new(seed)
   for _ in 0..8 {
     // A short value is the likeliest to be spelled like the marker.
-    short = List.filled_by(2, _ => Field { name: "short", type: samples.any_type(edit rng, 0) })
+    short = columns_of(List.filled_by(2, _ => samples.any_type(edit rng, 0)))
     columns = if rng.below(4) == 0 { any_columns(edit rng) } else { short }
     marker = samples.any_marker(edit rng)
     expect_round_trip(edit rng, columns, if is_unusual { unusual } else { postgres }, marker)
@@ -104,7 +104,7 @@ test "text that's the marker reads back as text, whatever it starts with" {
 
   marker = "{first}{each("", "7", "é")}"
   row: List<Value> = [:text(marker), :missing]
-  line = line_of(List.filled(2, Field { name: "c", type: :text }), row, marker, 100)
+  line = line_of(columns_of([:text, :text]), row, marker, 100)
   expect reader.read_rows([:text, :text], line.utf8() else panic("not UTF-8"), postgres, marker)
     == [[:leaf(:text(marker)), :missing]]
 }

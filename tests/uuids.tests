@@ -1,9 +1,10 @@
 import bulkload { Type }
 import random
 import ./helpers/model { fits }
-import ./helpers/outcomes { between, outcome }
+import ./helpers/outcomes { outcome }
 import ./helpers/reader { Span }
 import ./helpers/samples
+import ./helpers/shapes { closed_range }
 
 const grouped = "A0EEBC99-9C0B-4EF8-BB6D-6BB9BD380A11"
 const ungrouped = "a0eebc999c0b4ef8bb6d6bb9bd380a11"
@@ -32,11 +33,11 @@ test "bounds are ordered by their value, whatever their case and form" {
   ids = Type.range(:uuid)
   low = "a" + "0".repeat(31)
   high = "B0000000-0000-0000-0000-000000000000"
-  expect outcome(ids, between(:text(low), :text(high))) == "[{low},{high}]"
-  expect outcome(ids, between(:text(high), :text(low)))
+  expect outcome(ids, closed_range(:text(low), :text(high))) == "[{low},{high}]"
+  expect outcome(ids, closed_range(:text(high), :text(low)))
     == "c: the lower bound is above the upper bound"
-  expect outcome(ids, between(:text(grouped), :text(ungrouped))) == "[{grouped},{ungrouped}]"
-  expect outcome(ids, between(:text(ungrouped), :text(grouped))) == "[{ungrouped},{grouped}]"
+  expect outcome(ids, closed_range(:text(grouped), :text(ungrouped))) == "[{grouped},{ungrouped}]"
+  expect outcome(ids, closed_range(:text(ungrouped), :text(grouped))) == "[{ungrouped},{grouped}]"
 }
 
 test "ranges of uuids are judged as by Stet's own parser" (seed: u32) {
@@ -51,7 +52,7 @@ test "ranges of uuids are judged as by Stet's own parser" (seed: u32) {
       has_upper: true,
     }
 
-    is_accepted = outcome(:range(:uuid), between(:text(low), :text(high))) == "[{low},{high}]"
+    is_accepted = outcome(:range(:uuid), closed_range(:text(low), :text(high))) == "[{low},{high}]"
     expect is_accepted == fits(:range(:uuid), :range(span))
   }
 }

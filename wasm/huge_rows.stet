@@ -1,6 +1,7 @@
 // Gives one Writer rows that nearly fill the limit, which is its argument, and rows that are over
 // it. test/wasm_rows.stet runs it as Wasm, where memory is short.
-import bulkload { Field, Options, Type, Value, Writer }
+import bulkload { Options, Type, Value, Writer }
+import /tests/helpers/shapes { columns_of, one_column, record_of }
 
 const depth = 40
 const width = 1000
@@ -15,7 +16,7 @@ const array_at = text_at + width
 
 fn deep_type() -> Type {
   var deep = Type.text
-  for _ in 0..depth { deep = :record([Field { name: "f", type: deep }]) }
+  for _ in 0..depth { deep = record_of([deep]) }
   deep
 }
 
@@ -85,7 +86,7 @@ fn check(edit writer: Writer, take case: Case, limit: Size) {
 }
 
 fn check_whole_load(limit: Size) {
-  columns = [Field { name: "column", type: deep_type() }]
+  columns = one_column(deep_type())
   values: List<Value> = [in_records(:text("a b"), depth), :missing]
   load = bulkload.write(columns, values, value => [value], Options { max_row_bytes: limit })
   if load.rejections.map(rejection => rejection.problem) != [:too_large(limit)] {
@@ -107,10 +108,8 @@ fn main() {
   letters = "a".repeat(room)
   slashes = `\`.repeat(room)
 
-  columns = column_types().map(declared => Field { name: "column", type: declared })
-
   // A Writer keeps its buffers, so each row meets them as large as the earlier ones left them.
-  var writer = Writer.new(columns, Options { max_row_bytes: limit })
+  var writer = Writer.new(columns_of(column_types()), Options { max_row_bytes: limit })
   for case in take cases(letters, slashes) { check(edit writer, case, limit) }
   _ = writer.abandon()
 }

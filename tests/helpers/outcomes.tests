@@ -1,5 +1,6 @@
 // Writes one row, and says how that went.
 import bulkload { Field, Options, SetupError, Type, Value, Writer }
+import ./shapes { one_column, record_of }
 
 // The row's line with → for a tab, or else the path and the message of its rejection.
 pub fn row_outcome(columns: [Field], row: [Value], options: Options = Options {}) -> Text {
@@ -13,15 +14,13 @@ pub fn row_outcome(columns: [Field], row: [Value], options: Options = Options {}
 }
 
 // The same, for a row of one column named c.
-pub fn outcome(declared: Type, value: Value) -> Text {
-  row_outcome([Field { name: "c", type: declared }], [value])
-}
+pub fn outcome(declared: Type, value: Value) -> Text { row_outcome(one_column(declared), [value]) }
 
 // Checks that a declaration is refused before any row is written, wherever it stands.
 pub fn expect_refused(declared: Type, error: SetupError) {
-  places: List<Type> = [declared, :array(record_of(declared)), :range(:required(declared))]
+  places: List<Type> = [declared, :array(record_of([declared])), :range(:required(declared))]
   for place in places {
-    columns = [Field { name: "c", type: place }]
+    columns = one_column(place)
     expect bulkload.write(columns, [0], _ => panic("a row was asked for")) fails e and e == error
     writer = Writer.new(columns) catch e {
       expect e == error
@@ -31,10 +30,4 @@ pub fn expect_refused(declared: Type, error: SetupError) {
     _ = writer.abandon()
     panic("a Writer accepted {place}")
   }
-}
-
-pub fn record_of(declared: Type) -> Type { :record([Field { name: "f", type: declared }]) }
-
-pub fn between(take lower: Value, take upper: Value) -> Value {
-  :range(:inclusive(lower), :inclusive(upper))
 }

@@ -1,9 +1,10 @@
 // Makes nested types, and awkward values for them.
-import bulkload { Bound, Field, Quoting, RangeQuoting, Rules, Type, Value }
+import bulkload { Bound, Quoting, RangeQuoting, Rules, Type, Value }
 import random { Rng }
 import time
 import ./model { without_required }
 import ./reader { Leaf, Span, Tree }
+import ./shapes { record_of }
 
 const pieces: List<Text> = [
   "NULL",
@@ -131,10 +132,7 @@ pub fn any_type(edit rng: Rng, depth: Int) -> Type {
     0 => any_scalar(edit rng)
     1 | 2 => :array(any_type(edit rng, depth - 1))
     3 => :range(any_type(edit rng, depth - 1))
-    else => :record(List.filled_by(1 + rng.below(3), i => Field {
-      name: "f{i}",
-      type: any_type(edit rng, depth - 1),
-    }))
+    else => record_of(List.filled_by(1 + rng.below(3), _ => any_type(edit rng, depth - 1)))
   }
 }
 
