@@ -1,4 +1,5 @@
 import time
+import ./tests/helpers/outcomes { chunk_texts }
 import ./tests/helpers/shapes { one_column }
 
 data Reading { sensor: Text, level: Int }
@@ -10,8 +11,6 @@ const columns: List<Field> = [
 
 fn reading_values(reading: Reading) -> List<Value> { [:text(reading.sensor), :int(reading.level)] }
 
-fn texts(load: Load) -> List<Text> { load.chunks.map(chunk => chunk.bytes.utf8_lossy()) }
-
 test "records of the caller's type become chunks, a line map and rejections" {
   readings = [
     Reading { sensor: "a", level: 99_999 },
@@ -22,7 +21,7 @@ test "records of the caller's type become chunks, a line map and rejections" {
   ]
 
   load = write(columns, readings, reading_values, Options { max_chunk_bytes: 8 })
-  expect texts(load) == ["b\t1\nc\t2\n", "e\t4\n"]
+  expect chunk_texts(load) == ["b\t1\nc\t2\n", "e\t4\n"]
   expect [1, 2, 3, 4].map(line => load.lines.source_of(line)) == [1, 2, 4, none]
   expect load.chunks[1].lines.source_of(1) == 4
   expect load.rejections.map(rejection => "{rejection}") == [
@@ -51,7 +50,7 @@ test "the caller's quoting rules are used" {
   list = one_column(:array(:text))
   load =
     write(list, ["it's", "NIL", "NULL", "a,b"], word => [:array([:text(word), :missing])], options)
-  expect texts(load) == ["<'it''s'|nil>\n<'NIL'|nil>\n<NULL|nil>\n<a,b|nil>\n"]
+  expect chunk_texts(load) == ["<'it''s'|nil>\n<'NIL'|nil>\n<NULL|nil>\n<a,b|nil>\n"]
 
   ambiguous = Options { rules: Rules { ..postgres, array: Quoting { ..array, separator: '>' } } }
   expect write(list, [0], _ => [:missing], ambiguous) fails SetupError.ambiguous_array_rules
@@ -81,7 +80,7 @@ test "a `values_of` with effects is called once for each record, in order" {
     [:text(sensor), :int(calls)]
   })
 
-  expect texts(load) == ["a\t1\nc\t3\n"] and calls == 3
+  expect chunk_texts(load) == ["a\t1\nc\t3\n"] and calls == 3
 }
 
 type Usd = Decimal(2)

@@ -1,28 +1,24 @@
+import ./tests/helpers/streaming { add_good, add_row }
+
 const columns: List<Field> = [
   Field { name: "word", type: :text },
   Field { name: "grid", type: :array(:array(:int32)) },
 ]
 
-fn text_of(chunk: Chunk?) -> Text { (chunk else panic("expected a chunk")).bytes.utf8_lossy() }
-
-fn Writer.add_row(edit self, values: [Value]) -> Chunk? { @add(values).take_chunk() }
-
-fn Writer.add_good(edit self, values: [Value]) -> Chunk? {
-  @add_row(values) catch rejection { panic("{rejection}") }
-}
+fn chunk_text(chunk: Chunk?) -> Text { (chunk else panic("expected a chunk")).bytes.utf8_lossy() }
 
 test "a rejected row leaves no text, and the next row is written as usual" {
   var writer = Writer.new(columns)
   ragged = Value.array([:array([:int(1)]), :array([])])
-  expect writer.add_good([:text("a"), :missing]) is none
-  expect writer.add_row([:text("b"), ragged]) fails Rejection {
+  expect add_good(edit writer, [:text("a"), :missing]) is none
+  expect add_row(edit writer, [:text("b"), ragged]) fails Rejection {
     source: 1,
     path: "grid[1]",
     problem: :ragged_array,
   }
 
-  expect writer.add_good([:text("c"), :array([])]) is none
-  expect text_of(writer.flush().take_chunk()) == "a\t\\N\nc\t\{}\n"
+  expect add_good(edit writer, [:text("c"), :array([])]) is none
+  expect chunk_text(writer.flush().take_chunk()) == "a\t\\N\nc\t\{}\n"
   expect writer.lines.source_of(2) == 2
   expect writer.flush().take_chunk() is none
   expect writer.finish().last_chunk.take_chunk() is none
@@ -30,11 +26,11 @@ test "a rejected row leaves no text, and the next row is written as usual" {
 
 test "a chunk is filled exactly to its limit, and a longer row gets its own" {
   var writer = Writer.new(columns[..1], Options { max_chunk_bytes: 4 })
-  expect writer.add_good([:text("a")]) is none
-  expect writer.add_good([:text("b")]) is none
-  expect text_of(writer.add_good([:text("longer")])) == "a\nb\n"
-  expect text_of(writer.add_good([:text("")])) == "longer\n"
-  expect text_of(writer.flush().take_chunk()) == "\n"
+  expect add_good(edit writer, [:text("a")]) is none
+  expect add_good(edit writer, [:text("b")]) is none
+  expect chunk_text(add_good(edit writer, [:text("longer")])) == "a\nb\n"
+  expect chunk_text(add_good(edit writer, [:text("")])) == "longer\n"
+  expect chunk_text(writer.flush().take_chunk()) == "\n"
   expect writer.finish().last_chunk.take_chunk() is none
 }
 
@@ -62,11 +58,11 @@ test "every good record is in one chunk or counted as thrown away, and its line 
       :good(padding) => {
         word = "{source}" + "x".repeat(padding)
         expected.push((source, "{word}\t\\N"))
-        writer.add_good([:text(word), :missing])
+        add_good(edit writer, [:text(word), :missing])
       }
       :bad => {
         mistyped = Value.array([:array([:int(1), :text("2")])])
-        expect writer.add_row([:text("partial"), mistyped]) fails _
+        expect add_row(edit writer, [:text("partial"), mistyped]) fails _
         none
       }
       :flush => writer.flush().take_chunk()

@@ -1,6 +1,6 @@
-import bulkload { Field, Options, Quoting, RangeQuoting, Rules, SetupError, Type, Value, postgres }
+import bulkload { Options, Quoting, RangeQuoting, Rules, SetupError, Type, Value, postgres }
 import random
-import ./helpers/outcomes { row_outcome }
+import ./helpers/outcomes { row_outcome, setup_error }
 import ./helpers/samples
 import ./helpers/shapes { half_open_range, one_column, record_of }
 
@@ -36,23 +36,20 @@ test "white space is quoted in records and ranges when `also_quoted` is empty" {
   expect row_outcome(one_column(:range(:text)), [span], options) == `[" a","b ")`
 }
 
-// The error that a load with no records fails with, if any.
-fn setup_error(columns: [Field], rules: Rules) -> SetupError? {
-  _ = bulkload.write(columns, List<Int>(), _ => [], Options { rules }) catch e { return e }
-  none
+fn rules_error(declared: Type, rules: Rules) -> SetupError? {
+  setup_error(one_column(declared), Options { rules })
 }
 
 test "a word with white space is ambiguous when `also_quoted` is empty" {
   bare = also_quoting(postgres, "", "", "")
   array = Quoting { ..bare.array, missing: "NOT SET" }
-  expect setup_error(one_column(:array(:text)), Rules { ..bare, array }) == :ambiguous_array_rules
+  expect rules_error(:array(:text), Rules { ..bare, array }) == :ambiguous_array_rules
 
   record = Quoting { ..bare.record, missing: "NOT SET" }
-  expect setup_error(one_column(record_of([:text])), Rules { ..bare, record })
-    == :ambiguous_record_rules
+  expect rules_error(record_of([:text]), Rules { ..bare, record }) == :ambiguous_record_rules
 
   range = RangeQuoting { ..bare.range, empty: "no range" }
-  expect setup_error(one_column(:range(:text)), Rules { ..bare, range }) == :ambiguous_range_rules
+  expect rules_error(:range(:text), Rules { ..bare, range }) == :ambiguous_range_rules
 }
 
 test "`also_quoted` only adds its own characters to those that are quoted by default" {
@@ -78,7 +75,7 @@ test "a character outside ASCII is refused with an error of its own" {
     (Type.range(:text), also_quoting(postgres, "", "", "é")),
   )
 
-  expect setup_error(one_column(declared), rules) == :non_ascii_also_quoted
+  expect rules_error(declared, rules) == :non_ascii_also_quoted
   expect "{SetupError.non_ascii_also_quoted}" == "also_quoted takes only ASCII characters"
 }
 
@@ -121,8 +118,8 @@ test "a character outside ASCII gets its own error where it's used, and never ca
   for _ in 0..20 {
     declared = samples.any_type(edit rng, 3)
     base = if rng.below(2) == 0 { postgres } else { samples.any_rules(edit rng) }
-    before = setup_error(one_column(declared), base)
-    after = setup_error(one_column(declared), also_quoting_more(base, container, more))
+    before = rules_error(declared, base)
+    after = rules_error(declared, also_quoting_more(base, container, more))
     if not has_container(declared, container) {
       expect after == before
     } else {

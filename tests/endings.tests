@@ -1,4 +1,5 @@
 import bulkload { Chunk, Field, Value, Writer, value }
+import ./helpers/streaming { add_good, add_row, add_rows }
 
 const columns: List<Field> = [
   Field { name: "id", type: :int32 },
@@ -7,19 +8,10 @@ const columns: List<Field> = [
 
 fn post(id: Int) -> List<Value> { [value(id), :array([value("a"), value("b c")])] }
 
-fn add_row(edit writer: Writer, values: [Value]) -> Chunk? { writer.add(values).take_chunk() }
-
-fn add_good(edit writer: Writer, values: [Value]) -> Chunk? {
-  add_row(edit writer, values) catch rejection { panic("{rejection}") }
-}
-
 // Adds the posts with ids from 0, and returns the chunks that they fill.
 fn add_posts(edit writer: Writer, count: Int) -> List<Chunk> {
-  var chunks = List<Chunk>()
-  for id in 0..count {
-    if add_good(edit writer, post(id)) is some(chunk) { chunks.push(chunk) }
-  }
-
+  (chunks, rejections) = add_rows(edit writer, List.filled_by(count, post))
+  expect rejections.is_empty()
   chunks
 }
 

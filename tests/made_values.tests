@@ -2,13 +2,13 @@
 import bulkload { Bound, Options, ToValue, Type, Value, value }
 import json { Json }
 import random { Rng }
-import ./helpers/outcomes { outcome, row_outcome }
+import ./helpers/outcomes { chunk_texts, outcome, row_outcome }
 import ./helpers/samples
 import ./helpers/shapes { closed_range, one_column, record_of }
 
 fn lines_of(load: bulkload.Load) -> List<Text> {
   expect load.rejections.is_empty()
-  load.chunks.flat_map(chunk => chunk.bytes.utf8_lossy().lines().map(line => copy line))
+  chunk_texts(load).flat_map(text => text.lines().map(line => copy line))
 }
 
 test "a whole load can make text and bytes from each record" {

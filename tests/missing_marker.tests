@@ -1,6 +1,7 @@
-import bulkload { Field, Options, SetupError, Type, Value, Writer }
-import ./helpers/outcomes { row_outcome }
+import bulkload { Field, Options, Type, Value }
+import ./helpers/outcomes { chunk_texts, row_outcome, setup_error }
 import ./helpers/shapes { columns_of, one_column, record_of }
+import ./helpers/streaming { stream }
 
 const columns: List<Field> = [
   Field { name: "id", type: :int32 },
@@ -45,7 +46,7 @@ test "a required column still rejects a missing value" {
   load = bulkload.write(named, rows, row => copy row, Options { missing_marker: "NULL" })
   expect load.rejections.map(rejection => (rejection.source, rejection.path, rejection.problem))
     == [(1, "name", :missing_required)]
-  expect load.chunks.map(chunk => chunk.bytes.utf8_lossy()) == ["1\tAnn\tNULL\n3\tBo\tNULL\n"]
+  expect chunk_texts(load) == ["1\tAnn\tNULL\n3\tBo\tNULL\n"]
   expect load.lines.source_of(2) == 2
 }
 
@@ -64,35 +65,16 @@ test limited {
 
 test "a marker with a backslash, a tab, a line break or a NUL is refused, even with no records" {
   options = Options { missing_marker: each("a\tb", "\n", "\r", "\u{0}", `\`, `\n`, `\N `, `\.`) }
-  expect bulkload.write(
-    columns,
-    List<Int>(),
-    _ => ann(),
-    options,
-  ) fails SetupError.invalid_missing_marker
-
-  writer = Writer.new(columns, options) catch e {
-    expect e == :invalid_missing_marker
-    return
-  }
-
-  _ = writer.abandon()
-  panic("a Writer accepted the marker")
+  expect setup_error(columns, options) == :invalid_missing_marker
 }
 
 test "the marker counts toward a chunk's limit, in whole and streamed loads" {
   options = Options { missing_marker: "", max_chunk_bytes: 14 }
-  whole = bulkload.write(columns, [0; 5], _ => ann(), options).chunks.map(chunk => chunk.bytes)
-  expect whole.map(bytes => bytes.size) == [14, 14, 7]
+  whole = bulkload.write(columns, [0; 5], _ => ann(), options)
+  expect whole.chunks.map(chunk => chunk.bytes.size) == [14, 14, 7]
 
-  var writer = Writer.new(columns, options), streamed = List<List<u8>>()
-  for _ in 0..5 {
-    added = writer.add(ann()) catch rejection { panic("{rejection}") }
-    if added.take_chunk() is some(chunk) { streamed.push(chunk.bytes) }
-  }
-
-  if writer.finish().last_chunk.take_chunk() is some(chunk) { streamed.push(chunk.bytes) }
-  expect streamed == whole
+  streamed = stream(columns, List.filled(5, ann()), options)
+  expect streamed.rejections.is_empty() and chunk_texts(streamed) == chunk_texts(whole)
 }
 
 fn lookalike(missing_marker: Str, declared: Type, value: Value) -> Text {

@@ -1,9 +1,10 @@
-import bulkload { Problem, Type, Writer }
+import bulkload { Problem, Type }
 import random
 import ./helpers/model { digits_needed, fits, without_required }
 import ./helpers/reader { Tree }
 import ./helpers/samples
 import ./helpers/shapes { one_column }
+import ./helpers/streaming { stream }
 
 // A value inside a row. `parent` is the container that it's directly in.
 data Place { declared: Type, tree: Tree, parent: Tree = :missing }
@@ -62,19 +63,13 @@ fn Place.has(self, problem: Problem) -> Bool {
 test "a rejection's path leads to a value that has its problem" (seed: u32) {
   var rng = random.new(seed)
   columns = one_column(samples.any_type(edit rng, 4))
-  var writer = Writer.new(columns) catch _ { panic("the samples' types are sound") }
-  for _ in 0..50 {
-    tree = samples.any_tree(edit rng, columns[0].type)
-    _ = writer.add([samples.value_of(tree)]).take_chunk() catch rejection {
-      var place = Place { declared: :record(columns), tree: :record([tree]) }
-      for step in rejection.path.replace("]", "").replace("[", ".").split('.') {
-        place = place.inside(step) else panic("{rejection.path} leads nowhere")
-      }
-
-      expect place.has(rejection.problem)
-      continue
+  trees = List.filled_by(50, _ => samples.any_tree(edit rng, columns[0].type))
+  for rejection in stream(columns, trees.map(tree => [samples.value_of(tree)])).rejections {
+    var place = Place { declared: :record(columns), tree: :record([trees[rejection.source]]) }
+    for step in rejection.path.replace("]", "").replace("[", ".").split('.') {
+      place = place.inside(step) else panic("{rejection.path} leads nowhere")
     }
-  }
 
-  _ = writer.abandon()
+    expect place.has(rejection.problem)
+  }
 }

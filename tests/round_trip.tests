@@ -1,9 +1,11 @@
-import bulkload { Field, Options, Quoting, RangeQuoting, Rules, Type, Value, Writer, postgres }
+import bulkload { Field, Options, Quoting, RangeQuoting, Rules, Type, Value, postgres }
 import random { Rng }
 import ./helpers/model { fits, is_accepted, plain, plain_field }
+import ./helpers/outcomes { chunk_texts, setup_error }
 import ./helpers/reader
 import ./helpers/samples
 import ./helpers/shapes { columns_of }
+import ./helpers/streaming { stream }
 
 // Each container has other marks than in PostgreSQL, and escapes in another way.
 const unusual = Rules {
@@ -58,7 +60,7 @@ fn expect_round_trip(edit rng: Rng, columns: [Field], rules: Rules, marker: Str 
   // A demand only decides whether a row is accepted.
   plain_load =
     bulkload.write(columns.map(plain_field), good, i => rows[i].map(samples.value_of), options)
-  expect plain_load.chunks.map(chunk => chunk.bytes) == load.chunks.map(chunk => chunk.bytes)
+  expect chunk_texts(plain_load) == chunk_texts(load)
 }
 
 test "exactly the rows that fit are written, and they read back the same" (
@@ -77,8 +79,7 @@ test "rows read back under any rules that are accepted" (seed: u32) {
   columns = any_columns(edit rng)
   for _ in 0..1000 {
     rules = samples.any_rules(edit rng)
-    writer = Writer.new(columns, Options { rules }) catch _ { continue }
-    _ = writer.abandon()
+    if setup_error(columns, Options { rules }) is not none { continue }
     expect_round_trip(edit rng, columns, rules)
     accepted += 1
     if accepted == 4 { break }
@@ -104,22 +105,20 @@ test "text that's the marker reads back as text, whatever it starts with" {
 
   marker = "{first}{each("", "7", "é")}"
   row: List<Value> = [:text(marker), :missing]
-  line = line_of(columns_of([:text, :text]), row, marker, 100)
+  line = streamed_line(columns_of([:text, :text]), row, marker, 100)
   expect reader.read_rows([:text, :text], line.utf8() else panic("not UTF-8"), postgres, marker)
     == [[:leaf(:text(marker)), :missing]]
 }
 
-fn line_of(columns: [Field], row: [Value], missing_marker: Str, max_row_bytes: Size) -> List<u8> {
-  var writer = Writer.new(columns, Options { max_row_bytes, missing_marker }) catch e {
-    panic("{e}")
-  }
-
-  _ = writer.add(row).take_chunk() catch rejection {
-    _ = writer.abandon()
-    fail rejection
-  }
-
-  (writer.finish().last_chunk.take_chunk() else panic("the row was lost")).bytes
+fn streamed_line(
+  columns: [Field],
+  row: [Value],
+  missing_marker: Str,
+  max_row_bytes: Size,
+) -> List<u8> {
+  load = stream(columns, [copy row], Options { max_row_bytes, missing_marker })
+  if load.rejections is [rejection] { fail rejection }
+  load.chunks[0].bytes
 }
 
 test "a row is accepted at exactly the size limit, and rejected at any that's lower" (seed: u32) {
@@ -136,10 +135,10 @@ fn expect_exact_limit(edit rng: Rng, columns: [Field], marker: Str) {
     if not is_accepted(columns, trees, marker) { continue }
 
     row = trees.map(samples.value_of)
-    line = line_of(columns, row, marker, 1 << 30)
-    expect line_of(columns, row, marker, line.size) == line
+    line = streamed_line(columns, row, marker, 1 << 30)
+    expect streamed_line(columns, row, marker, line.size) == line
     for limit in [line.size - 1, rng.below(line.size)] {
-      expect line_of(columns, row, marker, limit) fails rejection
+      expect streamed_line(columns, row, marker, limit) fails rejection
         and rejection.problem == :too_large(limit)
     }
   }

@@ -1,4 +1,6 @@
-import bulkload { Chunk, Field, Rejection, Value, Writer }
+import bulkload { Field, Rejection, Value }
+import ./helpers/outcomes { chunk_texts }
+import ./helpers/streaming { stream }
 
 const item: List<Field> = [Field { name: "sku", type: :limited_text(12) }]
 const columns: List<Field> = [Field { name: "items", type: :array(:record(item)) }]
@@ -20,19 +22,8 @@ test "one long code among 100,000 orders costs just its order, whether or not th
   expect load.lines.line_count == 99_999
   expect load.lines.source_of(70_000) == 69_999 and load.lines.source_of(70_001) == 70_001
 
-  var writer = Writer.new(columns), chunks = List<Chunk>(), rejections = List<Rejection>()
-  for order in orders {
-    added = writer.add(order_values(order)) catch rejection {
-      rejections.push(rejection)
-      continue
-    }
-
-    if added.take_chunk() is some(chunk) { chunks.push(chunk) }
-  }
-
-  finished = writer.finish()
-  if finished.last_chunk.take_chunk() is some(chunk) { chunks.push(chunk) }
-  expect rejections == load.rejections
-  expect chunks.map(chunk => chunk.bytes) == load.chunks.map(chunk => chunk.bytes)
-  expect finished.lines.line_count == 99_999 and finished.lines.source_of(70_001) == 70_001
+  streamed = stream(columns, orders.map(order_values))
+  expect streamed.rejections == load.rejections
+  expect chunk_texts(streamed) == chunk_texts(load)
+  expect streamed.lines.line_count == 99_999 and streamed.lines.source_of(70_001) == 70_001
 }

@@ -1,6 +1,10 @@
-// Writes one row, and says how that went.
-import bulkload { Field, Options, SetupError, Type, Value, Writer }
+// Says how a load, a row or a setup went, in a form that's easy to compare.
+import bulkload { Field, Load, Options, SetupError, Type, Value, Writer }
 import ./shapes { one_column, record_of }
+
+pub fn chunk_texts(load: Load) -> List<Text> {
+  load.chunks.map(chunk => chunk.bytes.utf8() else panic("not UTF-8"))
+}
 
 // The row's line with → for a tab, or else the path and the message of its rejection.
 pub fn row_outcome(columns: [Field], row: [Value], options: Options = Options {}) -> Text {
@@ -10,24 +14,30 @@ pub fn row_outcome(columns: [Field], row: [Value], options: Options = Options {}
     return "{rejection.path}: {rejection.problem}"
   }
 
-  load.chunks[0].bytes.utf8_lossy().trim_suffix("\n").replace("\t", "→")
+  chunk_texts(load)[0].trim_suffix("\n").replace("\t", "→")
 }
 
 // The same, for a row of one column named c.
 pub fn outcome(declared: Type, value: Value) -> Text { row_outcome(one_column(declared), [value]) }
 
+// The setup's error, if any. `write` and a Writer have to agree on it, before any row is asked for.
+pub fn setup_error(columns: [Field], options: Options = Options {}) -> SetupError? {
+  writer = Writer.new(columns, options) catch error {
+    for records in [List<Int>(), [0]] {
+      expect bulkload.write(columns, records, _ => panic("a row was asked for"), options) fails e
+        and e == error
+    }
+
+    return error
+  }
+
+  _ = writer.abandon()
+  expect bulkload.write(columns, List<Int>(), _ => [], options) succeeds
+  none
+}
+
 // Checks that a declaration is refused before any row is written, wherever it stands.
 pub fn expect_refused(declared: Type, error: SetupError) {
   places: List<Type> = [declared, :array(record_of([declared])), :range(:required(declared))]
-  for place in places {
-    columns = one_column(place)
-    expect bulkload.write(columns, [0], _ => panic("a row was asked for")) fails e and e == error
-    writer = Writer.new(columns) catch e {
-      expect e == error
-      continue
-    }
-
-    _ = writer.abandon()
-    panic("a Writer accepted {place}")
-  }
+  for place in places { expect setup_error(one_column(place)) == error }
 }
