@@ -1,4 +1,5 @@
 import bulkload { Chunk, Field, Value, Writer, value }
+import ./helpers/shapes { one_column }
 import ./helpers/streaming { add_good, add_row, add_rows }
 
 const columns: List<Field> = [
@@ -67,4 +68,15 @@ test "a rejected row isn't counted as thrown away" {
   var writer = Writer.new(columns)
   expect add_row(edit writer, post(1 << 40)) fails _
   expect writer.abandon().discarded_rows == 0
+}
+
+test "a chunk that's been handed over isn't thrown away, even if it's taken after the end" {
+  var writer = Writer.new(one_column(:int32))
+  for id in [1, 2] { expect add_good(edit writer, [value(id)]) is none }
+  flushed = writer.flush()
+  expect add_good(edit writer, [value(3)]) is none
+  abandoned = writer.abandon()
+  expect abandoned.discarded_rows == 1
+  expect abandoned.lines.line_count == 3 and abandoned.lines.source_of(3) == 2
+  expect flushed.take_chunk() is some(chunk) and chunk.bytes == "1\n2\n".bytes
 }

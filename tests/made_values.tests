@@ -4,7 +4,7 @@ import json { Json }
 import random { Rng }
 import ./helpers/outcomes { chunk_texts, outcome, row_outcome }
 import ./helpers/samples
-import ./helpers/shapes { closed_range, one_column, record_of }
+import ./helpers/shapes { closed_range, half_open_range, one_column, record_of }
 
 fn lines_of(load: bulkload.Load) -> List<Text> {
   expect load.rejections.is_empty()
@@ -69,6 +69,13 @@ test "made text is checked, quoted and escaped as other text is" {
 
   statuses = Type.range(:enum(["new", "paid", "sent"]))
   expect outcome(statuses, closed_range(made("sent"), made("new")))
+    == "c: the lower bound is above the upper bound"
+}
+
+test "borrowed bytes and made bytes are compared as a range's bounds" {
+  expect outcome(:range(:bytes), half_open_range(:bytes([1]), :made_bytes([1, 0])))
+    == `["\\\\x01","\\\\x0100")`
+  expect outcome(:range(:bytes), half_open_range(:bytes([2]), :made_bytes([1, 255])))
     == "c: the lower bound is above the upper bound"
 }
 
