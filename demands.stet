@@ -11,24 +11,29 @@ pub type Demand = max_chars(Int) | max_digits(Digits) | one_of(Set<Text>) | uuid
 // How many digits a number may have before the point, and after it.
 pub data Digits { before: Size, after: Size }
 
-// A value of the wrong kind passes, since it's for the plain type to reject that.
-pub fn check(demand: Demand, value: Value) fails Problem {
-  claim succeeds == meets(demand, value)
+pub fn check_text(demand: Demand, text: Str) fails Problem {
+  claim succeeds == text_meets(demand, text)
 
   match demand {
-    :max_chars(limit) => if text_in(value) is some(text) and text.char_count() > limit {
-      fail :text_too_long(limit)
-    }
-    :max_digits(limits) => if value is :decimal(units, places) {
-      check_digits(limits, units, places)
-    }
-    :one_of(labels) => if text_in(value) is some(text) and not labels.has(text) {
-      fail :unknown_label
-    }
-    :uuid => if text_in(value) is some(text) and not uuids.is_valid(text) { fail :invalid_uuid }
-    :json => if text_in(value) is some(text) {
-      json_text.check(text) catch problem { fail :invalid_json(problem) }
-    }
+    :max_chars(limit) => if text.char_count() > limit { fail :text_too_long(limit) }
+    :one_of(labels) => if not labels.has(text) { fail :unknown_label }
+    :uuid => if not uuids.is_valid(text) { fail :invalid_uuid }
+    :json => json_text.check(text) catch problem { fail :invalid_json(problem) }
+    :max_digits(_) => {}
+  }
+}
+
+pub fn check_digits(limits: Digits, units: Int, places: Places) fails Problem {
+  claim succeeds == is_stored_exactly(limits, units, places)
+
+  // An Int has at most 19 digits.
+  digits = limits.before + places
+  if digits < 19 and not (-(10.pow(digits)) < units < 10.pow(digits)) {
+    fail :number_too_large(limits.before)
+  }
+
+  if places > limits.after and units % 10.pow(places - limits.after) != 0 {
+    fail :would_be_rounded(limits.after)
   }
 }
 
@@ -45,29 +50,22 @@ pub fn is_above(demand: Demand, a: Value, b: Value) -> Bool {
   }
 }
 
-fn check_digits(limits: Digits, units: Int, places: Places) fails Problem {
-  claim succeeds == is_stored_exactly(limits, units, places)
-
-  // An Int has at most 19 digits.
-  digits = limits.before + places
-  if digits < 19 and not (-(10.pow(digits)) < units < 10.pow(digits)) {
-    fail :number_too_large(limits.before)
+// A value of the wrong kind meets a demand, since it's for the plain type to reject that.
+pub spec fn meets(demand: Demand, value: Value) -> Bool {
+  if demand is :max_digits(limits) and value is :decimal(units, places) {
+    return is_stored_exactly(limits, units, places)
   }
 
-  if places > limits.after and units % 10.pow(places - limits.after) != 0 {
-    fail :would_be_rounded(limits.after)
-  }
+  if text_in(value) is some(text) { text_meets(demand, text) } else { true }
 }
 
-pub spec fn meets(demand: Demand, value: Value) -> Bool {
-  match (demand, text_in(value)) {
-    (:max_chars(limit), some(text)) => utf8_chars(text.bytes).size <= limit
-    (:max_digits(limits), _) if value is :decimal(units, places) =>
-      is_stored_exactly(limits, units, places)
-    (:one_of(labels), some(text)) => any label in labels.keys() { label == text }
-    (:uuid, some(text)) => uuids.is_uuid(text.bytes)
-    (:json, some(text)) => json_grammar.is_json(text.bytes)
-    else => true
+spec fn text_meets(demand: Demand, text: Str) -> Bool {
+  match demand {
+    :max_chars(limit) => utf8_chars(text.bytes).size <= limit
+    :one_of(labels) => any label in labels.keys() { label == text }
+    :uuid => uuids.is_uuid(text.bytes)
+    :json => json_grammar.is_json(text.bytes)
+    :max_digits(_) => true
   }
 }
 

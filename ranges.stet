@@ -39,11 +39,10 @@ fn is_above(a: Value, b: Value) -> Bool {
     :float(x) => b is :float(y) and (x > y or (x.is_nan() and not y.is_nan()))
     :decimal(x, x_places) => b is :decimal(y, y_places)
       and i128(x) * i128(10.pow(y_places)) > i128(y) * i128(10.pow(x_places))
-    :bytes(_) | :made_bytes(_) => bytes_in(a) is some(x) and bytes_in(b) is some(y) and y.less(x)
+    _ if bytes_in(a) is some(x) => bytes_in(b) is some(y) and y.less(x)
     :date(x) => b is :date(y) and x.is_after(y)
     :timestamp(x) => b is :timestamp(y) and x > y
-    :missing | :text(_) | :made_text(_) | :array(_) | :record(_) | :range(_, _) | :empty_range =>
-      false
+    else => false
   }
 }
 

@@ -24,12 +24,6 @@ pub inline fn add(edit out: List<u8>, expected: Type, value: Value, demand: Dema
   }
 
   match value {
-    :text(_) | :made_text(_) if expected is :text | :text_separated_by(_) => {
-      text = text_in(value) else never
-      if text.has(0) { fail :nul_in_text }
-      if demand is some(wanted) { demands.check(wanted, value) }
-      out.extend(text)
-    }
     :boolean(flag) if expected is :boolean => out.push(if flag { 't' } else { 'f' })
     :int(number) if largest_int(expected) is some(largest) => {
       if not (-largest - 1 <= number <= largest) { fail :out_of_range }
@@ -37,11 +31,9 @@ pub inline fn add(edit out: List<u8>, expected: Type, value: Value, demand: Dema
     }
     :float(number) if expected is :float64 => add_float(edit out, number)
     :decimal(units, places) if expected is :numeric => {
-      if demand is some(wanted) { demands.check(wanted, value) }
+      if demand is some(:max_digits(limits)) { demands.check_digits(limits, units, places) }
       add_decimal(edit out, units, places)
     }
-    :bytes(_) | :made_bytes(_) if expected is :bytes =>
-      add_hex(edit out, bytes_in(value) else never)
     :date(date) if expected is :date => {
       if date.year == 0 { fail :out_of_range }
       out.extend("{date}")
@@ -50,6 +42,12 @@ pub inline fn add(edit out: List<u8>, expected: Type, value: Value, demand: Dema
       if not (first_moment <= moment < end_of_moments) { fail :out_of_range }
       out.extend(time.format(moment))
     }
+    _ if expected is :text | :text_separated_by(_) and text_in(value) is some(text) => {
+      if text.has(0) { fail :nul_in_text }
+      if demand is some(wanted) { demands.check_text(wanted, text) }
+      out.extend(text)
+    }
+    _ if expected is :bytes and bytes_in(value) is some(bytes) => add_hex(edit out, bytes)
     else => fail values.wrong_type(values.type_name(expected), value)
   }
 }
@@ -100,7 +98,7 @@ pub spec fn fits(expected: Type, value: Value) -> Bool {
     :int64 => value is :int(_)
     :float64 => value is :float(_)
     :numeric => value is :decimal(_, _)
-    :bytes => value is :bytes(_) | :made_bytes(_)
+    :bytes => bytes_in(value) is not none
     :date => value is :date(date) and 1 <= date.year <= 9999
     :timestamp => value is :timestamp(moment)
       and -62_135_596_800_000_000 <= moment.micros() < 253_402_300_800_000_000
@@ -110,6 +108,7 @@ pub spec fn fits(expected: Type, value: Value) -> Bool {
 }
 
 // A scalar's text. That of a float, a date or a timestamp is whatever Stet's library prints.
+// It doesn't ask `text_in` or `bytes_in`, as the code does, so that a slip in those is caught.
 pub spec fn written(value: Value) -> [u8] {
   match value {
     :text(text) => text.bytes

@@ -56,8 +56,11 @@ pub type Value =
   | made_text(Text)
   | made_bytes(List<u8>)
 
-// A value's text, whether it's borrowed or made.
+// Ask this and `bytes_in` for what a value holds, so that it can't matter whether that's borrowed
+// or made.
 pub fn text_in(value: Value) -> Str? {
+  claim (result is not none) == (value is :text(_) | :made_text(_))
+
   match value {
     :text(text) => text
     :made_text(text) => text[..]
@@ -66,6 +69,8 @@ pub fn text_in(value: Value) -> Str? {
 }
 
 pub fn bytes_in(value: Value) -> [u8]? {
+  claim (result is not none) == (value is :bytes(_) | :made_bytes(_))
+
   match value {
     :bytes(bytes) => bytes
     :made_bytes(bytes) => bytes[..]
