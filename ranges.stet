@@ -5,7 +5,7 @@ import ./nesting
 import ./scalars
 import ./values { Bound, Problem, Type, Value, bytes_in }
 
-pub fn problem(bound_type: Type, lower: Bound, upper: Bound, demand: Demand? = none) -> Problem? {
+pub fn problem(bound_type: Type, lower: Bound, upper: Bound, demand: Demand?) -> Problem? {
   proved require nesting.bound_fits(:scalar(bound_type, demand), lower)
   proved require nesting.bound_fits(:scalar(bound_type, demand), upper)
   claim (result is none) == can_be_stored(bound_type, lower, upper, demand)

@@ -1,11 +1,15 @@
 import time
 
+fn plain_problem(bound_type: Type, lower: Bound, upper: Bound) -> Problem? {
+  problem(bound_type, lower, upper, demand: none)
+}
+
 fn expect_in_order(bound_type: Type, low: Value, high: Value) {
-  expect problem(bound_type, :inclusive(low), :exclusive(high)) is none
-  expect problem(bound_type, :inclusive(low), :inclusive(low)) is none
-  expect problem(bound_type, :exclusive(high), :exclusive(high)) is none
-  expect problem(bound_type, :inclusive(high), :exclusive(low)) == :reversed_range
-  expect problem(bound_type, :exclusive(high), :inclusive(low)) == :reversed_range
+  expect plain_problem(bound_type, :inclusive(low), :exclusive(high)) is none
+  expect plain_problem(bound_type, :inclusive(low), :inclusive(low)) is none
+  expect plain_problem(bound_type, :exclusive(high), :exclusive(high)) is none
+  expect plain_problem(bound_type, :inclusive(high), :exclusive(low)) == :reversed_range
+  expect plain_problem(bound_type, :exclusive(high), :inclusive(low)) == :reversed_range
 }
 
 test "bounds may be equal, but not reversed" {
@@ -23,22 +27,22 @@ test "bounds may be equal, but not reversed" {
 }
 
 test "the order of text is left to the database" {
-  expect problem(:text, :inclusive(:text("a")), :inclusive(:text("B"))) is none
+  expect plain_problem(:text, :inclusive(:text("a")), :inclusive(:text("B"))) is none
 }
 
 test "an integer range can't need a bound past the largest integer" {
   largest = Value.int(2147483647)
-  expect problem(:int32, :unbounded, :inclusive(largest)) == :out_of_range
-  expect problem(:int32, :exclusive(largest), :unbounded) == :out_of_range
-  expect problem(:int32, :inclusive(largest), :exclusive(largest)) is none
-  expect problem(:int16, :unbounded, :inclusive(:int(32767))) is none
-  expect problem(:int64, :unbounded, :inclusive(largest)) is none
+  expect plain_problem(:int32, :unbounded, :inclusive(largest)) == :out_of_range
+  expect plain_problem(:int32, :exclusive(largest), :unbounded) == :out_of_range
+  expect plain_problem(:int32, :inclusive(largest), :exclusive(largest)) is none
+  expect plain_problem(:int16, :unbounded, :inclusive(:int(32767))) is none
+  expect plain_problem(:int64, :unbounded, :inclusive(largest)) is none
 }
 
 test "a range that's empty at the largest integer is accepted" {
   (bound_type, largest) = each((Type.int32, 2147483647), (Type.int64, Int.max_value()))
   last = Value.int(largest)
-  expect problem(bound_type, :exclusive(last), :inclusive(last)) is none
-  expect problem(bound_type, :exclusive(last), :exclusive(last)) is none
-  expect problem(bound_type, :inclusive(last), :inclusive(last)) == :out_of_range
+  expect plain_problem(bound_type, :exclusive(last), :inclusive(last)) is none
+  expect plain_problem(bound_type, :exclusive(last), :exclusive(last)) is none
+  expect plain_problem(bound_type, :inclusive(last), :inclusive(last)) == :out_of_range
 }

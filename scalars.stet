@@ -13,8 +13,7 @@ const end_of_moments = time.Date { year: 9999, month: 12, day: 31 }.start_of_day
 pub const max_short_size = 100
 
 // Left as a call, this makes a load of small values take a tenth more instructions.
-pub inline fn add(edit out: List<u8>, expected: Type, value: Value, demand: Demand? = none)
-    fails Problem {
+pub inline fn add(edit out: List<u8>, expected: Type, value: Value, demand: Demand?) fails Problem {
   claim succeeds
     == (fits(expected, value)
       and if demand is some(wanted) { demands.meets(wanted, value) } else { true })

@@ -2,7 +2,7 @@ import ./values { Mismatch }
 
 fn written(expected: Type, value: Value) -> Text {
   var out = List<u8>()
-  add(edit out, expected, value)
+  add(edit out, expected, value, demand: none)
   out.utf8_lossy()
 }
 
