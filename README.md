@@ -336,10 +336,11 @@ What you get back:
 - **They're about a model of the database, and not PostgreSQL itself.** The model reads with the
   quoting rules and the marker that you give, and converts no encoding. So if those don't match your
   database and your `COPY` command, a value can be misread with no error. The model stops at a
-  scalar's text, and doesn't parse it. It's in reading.stet, row.stet, quoting.stet and copy_text.stet.
+  scalar's text, and doesn't parse it. It's in spec/reading.stet, row.stet, quoting.stet and
+  copy_text.stet.
 - **An accepted row can still fail the whole `COPY`.** See "What the database can still refuse". What
-  fits is this package's own definition, in nesting.stet, scalars.stet, ranges.stet, demands.stet,
-  uuids.stet and json_grammar.stet.
+  fits is this package's own definition, in spec/nesting.stet, scalars.stet, ranges.stet, demands.stet,
+  uuids.stet and spec/json_grammar.stet.
 - **They cover returning a chunk, and not sending it.** If you take a chunk and don't send it, its
   rows are lost, though `lines` still counts them.
 - The text of a float, a date or a timestamp is whatever Stet's library prints.

@@ -1,8 +1,8 @@
 // Checks what a declared type asks of a scalar, beyond what its plain type does. Nothing here
 // writes, so a demand can only decide whether a value is accepted.
 
-import ./json_grammar
 import ./json_text
+import ./spec/json_grammar
 import ./uuids
 import ./values { Places, Problem, Value, text_in }
 

@@ -2,14 +2,14 @@
 // Each element is written in full and then quoted where it stands, so the innermost escapes come
 // first. The recursion follows the layout, so a value can't make it deeper than its column's type.
 //
-// Each method claims that it adds the text that nesting.stet describes, and that it only fails if
-// the value doesn't fit or that text would pass the limit.
+// Each method claims that it adds the text that spec/nesting.stet describes, and that it only fails
+// if the value doesn't fit or that text would pass the limit.
 
 import ./layout { ArrayLayout, FieldLayout, Layout, RangeLayout, RecordLayout }
-import ./nesting
 import ./quoting { Quoter }
 import ./ranges
 import ./scalars
+import ./spec/nesting
 import ./values { Bound, Mismatch, Problem, Value, bytes_in, text_in }
 
 // A problem, and the way to it from the value that was being written, such as `[2].name`.

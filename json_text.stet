@@ -3,7 +3,7 @@
 //
 // Each function that takes `at` reads what starts there, and returns where it ends.
 
-import ./json_grammar as grammar
+import ./spec/json_grammar as grammar
 
 const max_depth = 1000
 const max_number_size = 1000

@@ -1,8 +1,8 @@
 // Finds the ranges that are well formed, but that the database would still refuse.
 
 import ./demands { Demand }
-import ./nesting
 import ./scalars
+import ./spec/nesting
 import ./values { Bound, Problem, Type, Value, bytes_in }
 
 pub fn problem(bound_type: Type, lower: Bound, upper: Bound, demand: Demand?) -> Problem? {

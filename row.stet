@@ -4,8 +4,8 @@
 import ./copy_text { Marker }
 import ./encoder { Encoder, Flaw }
 import ./layout { FieldLayout }
-import ./nesting
-import ./reading { Parts, Tree }
+import ./spec/nesting
+import ./spec/reading { Parts, Tree }
 import ./values { Value }
 
 pub type RowWriter {

@@ -1,11 +1,11 @@
 // Proves that a demand only decides whether a row is accepted: a row that's accepted has the same
 // line as it would with the plain types. None of this runs.
 
-import ./layout { ArrayLayout, FieldLayout, Layout, RecordLayout, Rules }
+import ../layout { ArrayLayout, FieldLayout, Layout, RecordLayout, Rules }
+import ../quoting { Quoter }
+import ../row
+import ../values { Field, Type, Value }
 import ./nesting
-import ./quoting { Quoter }
-import ./row
-import ./values { Field, Type, Value }
 
 // Whether `plain` is `declared` with all its demands taken out.
 spec fn is_plain_type(plain: Type, declared: Type) -> Bool {
@@ -43,7 +43,7 @@ pub proof fn demands_change_no_byte(
   }
 
   fields_are_relaxed(plain, declared, rules, plain_columns, columns)
-  if nesting.fields_fit(columns, found) { fields_agree(plain_columns, columns, found) }
+  if nesting.fields_fit(columns, found) { relaxing_keeps_fields(plain_columns, columns, found) }
 }
 
 // Whether `a` is written just as `b` is, and demands nothing.
@@ -137,38 +137,38 @@ proof fn fields_are_relaxed(
 }
 
 // Whether a value fits `a`, and has the same text there as in `b`.
-spec fn agree_on(a: Layout, b: Layout, value: Value) -> Bool {
+spec fn keeps_value(a: Layout, b: Layout, value: Value) -> Bool {
   value is :missing
     or (nesting.fits(a, value) and nesting.text_of(a, value) == nesting.text_of(b, value))
 }
 
-proof fn values_agree(a: Layout, b: Layout, value: Value) {
+proof fn relaxing_keeps_value(a: Layout, b: Layout, value: Value) {
   require relaxes(a, b), value is :missing or nesting.fits(b, value)
-  claim agree_on(a, b, value)
+  claim keeps_value(a, b, value)
 
   if a is :array(x) and b is :array(y) and value is :array(items) {
-    items_agree(x, y, nesting.first_sizes(y.dimensions, items), items)
+    relaxing_keeps_items(x, y, nesting.first_sizes(y.dimensions, items), items)
   }
 
   if a is :record(x) and b is :record(y) and value is :record(found) {
-    fields_agree(x.fields, y.fields, found)
-    records_agree(x, y, found, 0)
+    relaxing_keeps_fields(x.fields, y.fields, found)
+    record_text_is_kept(x, y, found, 0)
   }
 
   if a is :range(x) and b is :range(y) and value is :range(lower, upper) {
-    if lower is :inclusive(low) | :exclusive(low) { values_agree(x.bound, y.bound, low) }
-    if upper is :inclusive(high) | :exclusive(high) { values_agree(x.bound, y.bound, high) }
+    if lower is :inclusive(low) | :exclusive(low) { relaxing_keeps_value(x.bound, y.bound, low) }
+    if upper is :inclusive(high) | :exclusive(high) { relaxing_keeps_value(x.bound, y.bound, high) }
   }
 }
 
-proof fn items_agree(a: ArrayLayout, b: ArrayLayout, sizes: [Int], items: [Value]) {
+proof fn relaxing_keeps_items(a: ArrayLayout, b: ArrayLayout, sizes: [Int], items: [Value]) {
   require relaxes_array(a, b), nesting.is_rectangular(b, sizes, items)
   claim nesting.is_rectangular(a, sizes, items)
   claim nesting.items_from(a, sizes.size, items, 0) == nesting.items_from(b, sizes.size, items, 0)
 
   if sizes.size == 1 {
-    prove every item in items { agree_on(a.element, b.element, item) } by {
-      values_agree(a.element, b.element, item)
+    prove every item in items { keeps_value(a.element, b.element, item) } by {
+      relaxing_keeps_value(a.element, b.element, item)
     }
   } else {
     prove every item in items {
@@ -176,14 +176,20 @@ proof fn items_agree(a: ArrayLayout, b: ArrayLayout, sizes: [Int], items: [Value
         and nesting.is_rectangular(a, sizes[1..], inner)
         and nesting.item_text(a, sizes.size, item) == nesting.item_text(b, sizes.size, item)
     } by {
-      if item is :array(list) { items_agree(a, b, sizes[1..], list) }
+      if item is :array(list) { relaxing_keeps_items(a, b, sizes[1..], list) }
     }
   }
 
-  lists_agree(a, b, sizes.size, items, 0)
+  list_text_is_kept(a, b, sizes.size, items, 0)
 }
 
-proof fn lists_agree(a: ArrayLayout, b: ArrayLayout, dimensions: Int, items: [Value], done: Int) {
+proof fn list_text_is_kept(
+  a: ArrayLayout,
+  b: ArrayLayout,
+  dimensions: Int,
+  items: [Value],
+  done: Int,
+) {
   require a.quoter.rules == b.quoter.rules, 0 <= done
   require every item in items {
     nesting.item_text(a, dimensions, item) == nesting.item_text(b, dimensions, item)
@@ -192,27 +198,27 @@ proof fn lists_agree(a: ArrayLayout, b: ArrayLayout, dimensions: Int, items: [Va
   claim nesting.items_from(a, dimensions, items, done)
     == nesting.items_from(b, dimensions, items, done)
 
-  if done < items.size { lists_agree(a, b, dimensions, items, done + 1) }
+  if done < items.size { list_text_is_kept(a, b, dimensions, items, done + 1) }
 }
 
-spec fn agree_on_fields(a: [FieldLayout], b: [FieldLayout], found: [Value]) -> Bool {
+spec fn keeps_fields(a: [FieldLayout], b: [FieldLayout], found: [Value]) -> Bool {
   a.size == found.size
     and b.size == found.size
-    and every i, value in found { agree_on(a[i].layout, b[i].layout, value) }
+    and every i, value in found { keeps_value(a[i].layout, b[i].layout, value) }
 }
 
-proof fn fields_agree(a: [FieldLayout], b: [FieldLayout], found: [Value]) {
+proof fn relaxing_keeps_fields(a: [FieldLayout], b: [FieldLayout], found: [Value]) {
   require relaxes_fields(a, b), nesting.fields_fit(b, found)
-  claim agree_on_fields(a, b, found) and nesting.fields_fit(a, found)
+  claim keeps_fields(a, b, found) and nesting.fields_fit(a, found)
 
-  prove every i in 0..found.size { agree_on(a[i].layout, b[i].layout, found[i]) } by {
-    values_agree(a[i].layout, b[i].layout, found[i])
+  prove every i in 0..found.size { keeps_value(a[i].layout, b[i].layout, found[i]) } by {
+    relaxing_keeps_value(a[i].layout, b[i].layout, found[i])
   }
 }
 
-proof fn records_agree(a: RecordLayout, b: RecordLayout, found: [Value], done: Int) {
-  require a.quoter.rules == b.quoter.rules, agree_on_fields(a.fields, b.fields, found), 0 <= done
+proof fn record_text_is_kept(a: RecordLayout, b: RecordLayout, found: [Value], done: Int) {
+  require a.quoter.rules == b.quoter.rules, keeps_fields(a.fields, b.fields, found), 0 <= done
   claim nesting.fields_from(a, found, done) == nesting.fields_from(b, found, done)
 
-  if done < found.size { records_agree(a, b, found, done + 1) }
+  if done < found.size { record_text_is_kept(a, b, found, done + 1) }
 }

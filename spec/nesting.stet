@@ -1,12 +1,12 @@
 // Says which nested values fit a layout, and what their text is. None of this runs. The encoder is
 // proved to follow it, and reading.stet proves that the text reads back.
 
-import ./demands
-import ./layout { ArrayLayout, FieldLayout, Layout, RangeLayout, RecordLayout }
-import ./quoting { Quoter }
-import ./ranges
-import ./scalars
-import ./values { Bound, Value }
+import ../demands
+import ../layout { ArrayLayout, FieldLayout, Layout, RangeLayout, RecordLayout }
+import ../quoting { Quoter }
+import ../ranges
+import ../scalars
+import ../values { Bound, Value }
 
 // This is false for `:missing`, since it's up to the container whether that's allowed.
 pub spec fn fits(layout: Layout, value: Value) -> Bool {

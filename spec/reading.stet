@@ -1,11 +1,11 @@
 // Describes how a database reads a nested value, from the outside in, and proves that it finds the
 // value that was written. None of this runs.
 
-import ./layout { ArrayLayout, Layout, RangeLayout, RecordLayout }
+import ../layout { ArrayLayout, Layout, RangeLayout, RecordLayout }
+import ../quoting { Quoter }
+import ../scalars
+import ../values { Bound, Value }
 import ./nesting
-import ./quoting { Quoter }
-import ./scalars
-import ./values { Bound, Value }
 
 // What a reader finds. A scalar is the text that's handed to its type's parser.
 pub spec type Tree =

@@ -1,10 +1,10 @@
 // Proves that it makes no difference whether a row's text and bytes are borrowed or made on the
 // spot: the same rows are accepted, and have the same lines. None of this runs.
 
-import ./layout { ArrayLayout, FieldLayout, Layout, RecordLayout }
+import ../layout { ArrayLayout, FieldLayout, Layout, RecordLayout }
+import ../row
+import ../values { Bound, Value }
 import ./nesting
-import ./row
-import ./values { Bound, Value }
 
 // Whether `a` is `b`, with any of its text and bytes made instead of borrowed, at any depth.
 spec fn is_alike(a: Value, b: Value) -> Bool {
