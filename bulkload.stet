@@ -12,6 +12,7 @@ import ./copy_text
 import ./json_text
 import ./layout
 import ./line_map
+import ./options
 import ./quoting
 import ./row
 import ./values
@@ -25,13 +26,13 @@ pub type Type = values.Type
 pub type Value = values.Value
 pub type Bound = values.Bound
 pub trait ToValue = conversions.ToValue
-pub type Options = chunker.Options
-pub type Rules = layout.Rules
+pub type Options = options.Options
+pub type Rules = options.Rules
 pub type Quoting = quoting.Quoting
-pub type RangeQuoting = layout.RangeQuoting
+pub type RangeQuoting = options.RangeQuoting
 
 // PostgreSQL's quoting rules, which are the default.
-pub const postgres: Rules = layout.postgres
+pub const postgres: Rules = options.postgres
 
 // What comes back.
 pub type Load = collector.Load

@@ -2,21 +2,11 @@
 // `write` are built on this.
 
 import ./copy_text { Marker }
-import ./layout { Rules, SetupError }
+import ./layout { SetupError }
 import ./line_map { LineMap }
+import ./options { Options }
 import ./row { RowWriter }
 import ./values { Field, Problem, Value }
-
-pub data Options {
-  rules: Rules = layout.postgres,
-  // A chunk is only longer than this if it's a single row.
-  max_chunk_bytes: Size = 1 << 20,
-  // A longer row is rejected. PostgreSQL ends the load at a line of 1 GiB.
-  max_row_bytes: Size = 1_000_000_000,
-  // What's written for a missing column, which has to be the `NULL` of your `COPY` command. Unless
-  // it's `\N`, it can't have a backslash, a tab, a line feed, a carriage return or a NUL.
-  missing_marker: Text = copy_text.default_marker,
-}
 
 // Whole rows, in UTF-8. Its `lines` count from its own first row.
 pub type Chunk { pub readonly bytes: List<u8> = [], pub readonly lines: LineMap = LineMap.new() }

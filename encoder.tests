@@ -1,8 +1,8 @@
-import ./layout { postgres }
+import ./options { RangeQuoting, Rules, postgres }
 import ./tests/helpers/shapes { half_open_range, record_of }
 import ./values { Type }
 
-fn written(declared: Type, value: Value, rules: layout.Rules = postgres) -> Text {
+fn written(declared: Type, value: Value, rules: Rules = postgres) -> Text {
   var encoder = Encoder.new(1000)
   encoder.encode(layout.of_type(declared, rules), value)
   encoder.text.utf8_lossy()
@@ -101,12 +101,9 @@ test "types and rules that can't work are refused" {
   expect layout.of_type(:array(:text_separated_by('"')), postgres) fails :ambiguous_array_rules
 
   record = quoting.Quoting { ..postgres.record, separator: ')' }
-  expect layout.of_type(record_of([]), layout.Rules {
-    ..postgres,
-    record,
-  }) fails :ambiguous_record_rules
+  expect layout.of_type(record_of([]), Rules { ..postgres, record }) fails :ambiguous_record_rules
 
-  no_word = layout.Rules { ..postgres, array: postgres.record }
+  no_word = Rules { ..postgres, array: postgres.record }
   expect layout.of_type(grid, no_word) fails :ambiguous_array_rules
 }
 
@@ -153,20 +150,17 @@ test "a range with a bad bound is refused" {
 
 test "ambiguous rules for ranges are refused" {
   range = each(
-    layout.RangeQuoting { ..postgres.range, open_exclusive: '[' },
-    layout.RangeQuoting { ..postgres.range, close_exclusive: ',' },
-    layout.RangeQuoting { ..postgres.range, empty: "" },
-    layout.RangeQuoting { ..postgres.range, empty: "(,)" },
-    layout.RangeQuoting {
+    RangeQuoting { ..postgres.range, open_exclusive: '[' },
+    RangeQuoting { ..postgres.range, close_exclusive: ',' },
+    RangeQuoting { ..postgres.range, empty: "" },
+    RangeQuoting { ..postgres.range, empty: "(,)" },
+    RangeQuoting {
       ..postgres.range,
       bounds: quoting.Quoting { ..postgres.range.bounds, missing: ")" },
     },
   )
 
-  expect layout.of_type(:range(:text), layout.Rules {
-    ..postgres,
-    range,
-  }) fails :ambiguous_range_rules
+  expect layout.of_type(:range(:text), Rules { ..postgres, range }) fails :ambiguous_range_rules
 }
 
 test "an array is stopped at the limit, whatever its items are" {

@@ -1,31 +1,9 @@
 // Checks the caller's types and quoting rules once, and joins them into what the encoder follows.
 
 import ./demands { Demand, Digits }
+import ./options { RangeQuoting, Rules }
 import ./quoting { Quoter, Quoting }
 import ./values { Field, Type }
-
-// The quoting rules for each kind of container.
-pub data Rules { array: Quoting, record: Quoting, range: RangeQuoting }
-
-pub data RangeQuoting {
-  // Its brackets are for inclusive bounds, and its `missing` is written where there's no bound.
-  bounds: Quoting,
-  open_exclusive: Ascii,
-  close_exclusive: Ascii,
-  // What's written for the whole of an empty range.
-  empty: Text,
-}
-
-pub const postgres = Rules {
-  array: Quoting { open: '{', close: '}', doubles_quotes: false, missing: "NULL" },
-  record: Quoting { open: '(', close: ')', doubles_quotes: true, missing: "" },
-  range: RangeQuoting {
-    bounds: Quoting { open: '[', close: ']', doubles_quotes: true, missing: "" },
-    open_exclusive: '(',
-    close_exclusive: ')',
-    empty: "empty",
-  },
-}
 
 // PostgreSQL's limits.
 const max_dimensions = 6

@@ -1,9 +1,10 @@
+import ./options { postgres }
 import ./tests/helpers/shapes { columns_of }
 import ./values { Type }
 
 fn writer_for(types: [Type], max_bytes: Int, marker: Str = `\N`) -> RowWriter {
   checked = Marker.new(marker) else panic("not a marker")
-  RowWriter.new(layout.of_fields(columns_of(types), layout.postgres), checked, max_bytes)
+  RowWriter.new(layout.of_fields(columns_of(types), postgres), checked, max_bytes)
 }
 
 fn line_of(types: [Type], row: [Value], max_bytes: Int = 1000) -> Text {

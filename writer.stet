@@ -1,8 +1,9 @@
 // Streams a load one record at a time, and keeps track of which record each line came from.
 
-import ./chunker { Chunk, Chunker, Options, Rejection }
+import ./chunker { Chunk, Chunker, Rejection }
 import ./layout { SetupError }
 import ./line_map { LineMap }
+import ./options { Options }
 import ./row
 import ./values { Field, Value }
 

@@ -1,7 +1,8 @@
 // Proves that a demand only decides whether a row is accepted: a row that's accepted has the same
 // line as it would with the plain types. None of this runs.
 
-import ../layout { ArrayLayout, FieldLayout, Layout, RecordLayout, Rules }
+import ../layout { ArrayLayout, FieldLayout, Layout, RecordLayout }
+import ../options { Rules }
 import ../quoting { Quoter }
 import ../row
 import ../values { Field, Type, Value }
