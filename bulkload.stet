@@ -15,6 +15,7 @@ import ./line_map
 import ./options
 import ./quoting
 import ./row
+import ./setup
 import ./values
 import ./writer
 
@@ -46,7 +47,7 @@ pub type Rejection = chunker.Rejection
 pub type Problem = values.Problem
 pub type JsonProblem = json_text.JsonProblem
 pub type Mismatch<T> = values.Mismatch<T>
-pub type SetupError = layout.SetupError
+pub type SetupError = setup.SetupError
 
 // Writes a line for each record whose values fit the columns, and a rejection for each other one.
 // `values_of` returns a record's values, in the order of the columns.

@@ -1,11 +1,11 @@
 // Gathers rows into chunks, each with a map of which record its lines came from. Both a Writer and
 // `write` are built on this.
 
-import ./copy_text { Marker }
-import ./layout { SetupError }
+import ./layout
 import ./line_map { LineMap }
 import ./options { Options }
 import ./row { RowWriter }
+import ./setup { SetupError }
 import ./values { Field, Problem, Value }
 
 // Whole rows, in UTF-8. Its `lines` count from its own first row.
@@ -35,7 +35,7 @@ pub type Chunker {
   claim every method { @has_setup_of(old self) }
 
 pub fn Chunker.new(columns: [Field], options: Options) -> Chunker fails SetupError {
-  marker = Marker.new(options.missing_marker) else fail SetupError.invalid_missing_marker
+  marker = setup.marker_for(options.missing_marker)
   Chunker {
     row: RowWriter.new(layout.of_fields(columns, options.rules), marker, options.max_row_bytes),
     max_chunk_bytes: options.max_chunk_bytes,

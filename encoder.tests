@@ -1,4 +1,4 @@
-import ./options { RangeQuoting, Rules, postgres }
+import ./options { Rules, postgres }
 import ./tests/helpers/shapes { half_open_range, record_of }
 import ./values { Type }
 
@@ -94,19 +94,6 @@ test "an array with the wrong dimensions is refused" {
   expect refusal(grid, :array([ints([]), ints([])])) == ": an array of empty arrays can't be stored"
 }
 
-test "types and rules that can't work are refused" {
-  six = Type.array(:array(:array(:array(grid))))
-  expect layout.of_type(six, postgres) succeeds
-  expect layout.of_type(:array(six), postgres) fails :too_many_dimensions
-  expect layout.of_type(:array(:text_separated_by('"')), postgres) fails :ambiguous_array_rules
-
-  record = quoting.Quoting { ..postgres.record, separator: ')' }
-  expect layout.of_type(record_of([]), Rules { ..postgres, record }) fails :ambiguous_record_rules
-
-  no_word = Rules { ..postgres, array: postgres.record }
-  expect layout.of_type(grid, no_word) fails :ambiguous_array_rules
-}
-
 test "a range shows which bounds it includes" {
   numbers = Type.range(:int32)
   expect written(numbers, half_open_range(:int(1), :int(5))) == "[1,5)"
@@ -146,21 +133,6 @@ test "a range with a bad bound is refused" {
     problem: :reversed_range,
     ..,
   }
-}
-
-test "ambiguous rules for ranges are refused" {
-  range = each(
-    RangeQuoting { ..postgres.range, open_exclusive: '[' },
-    RangeQuoting { ..postgres.range, close_exclusive: ',' },
-    RangeQuoting { ..postgres.range, empty: "" },
-    RangeQuoting { ..postgres.range, empty: "(,)" },
-    RangeQuoting {
-      ..postgres.range,
-      bounds: quoting.Quoting { ..postgres.range.bounds, missing: ")" },
-    },
-  )
-
-  expect layout.of_type(:range(:text), Rules { ..postgres, range }) fails :ambiguous_range_rules
 }
 
 test "an array is stopped at the limit, whatever its items are" {

@@ -31,13 +31,12 @@ pub type Quoter { pub readonly rules: Quoting, needs_quotes: AsciiSet, needs_esc
   claim @rules.close != @rules.open and @rules.close != @rules.separator
   claim @rules.quote != @rules.close and @rules.quote != @rules.separator
 
-// Returns none if a reader could take one thing for another under these rules.
-pub fn Quoter.new(take rules: Quoting) -> Quoter? {
-  proved require rules.also_quoted.is_ascii()
-  claim if result is some(quoter) { quoter.rules == old rules }
-
-  if not rules.is_word(rules.missing) { return none }
-  if not are_distinct_marks(rules.marks()) { return none }
+// The rules have to have passed the checks of `setup.quoter_for`.
+pub fn Quoter.new(take rules: Quoting) -> Quoter {
+  proved require rules.also_quoted.is_ascii() and rules.is_word(rules.missing)
+  proved require rules.close != rules.open and rules.close != rules.separator
+  proved require rules.quote != rules.close and rules.quote != rules.separator
+  claim result.rules == old rules
 
   needs_quotes = ascii_set_where(byte => rules.is_special(byte))
   needs_escape = ascii_set_where(byte => byte == rules.quote or byte == rules.escape)
@@ -49,10 +48,6 @@ pub fn Quoting.marks(self) -> List<u8> {
   var marks: List<u8> = [@open, @close, @separator, @quote]
   if @escape != @quote { marks.push(@escape) }
   marks
-}
-
-pub fn are_distinct_marks(marks: [u8]) -> Bool {
-  marks.all(mark => mark != 0 and marks.count(other => other == mark) == 1)
 }
 
 // Whether this can be written without quotes, as a word with a meaning of its own.

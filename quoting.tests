@@ -2,7 +2,7 @@ const like_array = Quoting { open: '{', close: '}', doubles_quotes: false, missi
 const like_record = Quoting { open: '(', close: ')', doubles_quotes: true, missing: "" }
 
 fn element(rules: Quoting, text: Str) -> Text {
-  quoter = Quoter.new(rules) else panic("the test's rules are sound")
+  quoter = Quoter.new(rules)
   var out = concat(["before ", text]), scratch = List<u8>()
   quoter.finish_element(edit out, 7, edit scratch)
   expect out.starts_with("before ")
@@ -31,18 +31,4 @@ test element {
 test "a format with no escape only doubles its quotes" {
   rules = Quoting { ..like_array, quote: '\'', escape: '\'', doubles_quotes: each(true, false) }
   expect element(rules, `it's a\b`) == `'it''s a\b'`
-}
-
-test "ambiguous rules are refused" {
-  rules = each(
-    Quoting { ..like_array, separator: '"' },
-    Quoting { ..like_array, close: '{' },
-    Quoting { ..like_array, escape: ',' },
-    Quoting { ..like_array, quote: 0 },
-    Quoting { ..like_array, missing: "a,b" },
-    Quoting { ..like_array, missing: "no value" },
-    Quoting { ..like_array, missing: "\u{0}" },
-  )
-
-  expect Quoter.new(rules) is none
 }

@@ -1,10 +1,11 @@
 // Streams a load one record at a time, and keeps track of which record each line came from.
 
 import ./chunker { Chunk, Chunker, Rejection }
-import ./layout { SetupError }
+import ./layout
 import ./line_map { LineMap }
 import ./options { Options }
 import ./row
+import ./setup { SetupError }
 import ./values { Field, Value }
 
 // It holds rows that aren't in a chunk yet, so it has to end by `finish` or `abandon`.

@@ -87,7 +87,7 @@ proof fn type_is_relaxed(plain: Type, declared: Type, rules: Rules, a: Layout, b
 
   if declared is :required(inner) { type_is_relaxed(plain, inner, rules, a, b) }
   if (plain, declared, a, b) is (:array(p), :array(d), :array(x), :array(y)) {
-    items_are_relaxed(p, d, rules, x, y, 1, false)
+    items_are_relaxed(p, d, rules, x, y, dimensions: 1, is_required: false)
   }
 
   if (plain, declared, a, b) is (:record(p), :record(d), :record(x), :record(y)) {
@@ -105,17 +105,19 @@ proof fn items_are_relaxed(
   rules: Rules,
   a: ArrayLayout,
   b: ArrayLayout,
-  depth: Int,
+  dimensions: Int,
   is_required: Bool,
 ) {
   require is_plain_type(plain, declared)
-  require layout.describes_items(a, depth, plain, false, rules)
-  require layout.describes_items(b, depth, declared, is_required, rules)
+  require layout.describes_items(a, plain, rules, dimensions, is_required: false)
+  require layout.describes_items(b, declared, rules, dimensions, is_required)
   claim relaxes_array(a, b)
 
   match declared {
-    :required(inner) => items_are_relaxed(plain, inner, rules, a, b, depth, true)
-    :array(d) => if plain is :array(p) { items_are_relaxed(p, d, rules, a, b, depth + 1, false) }
+    :required(inner) => items_are_relaxed(plain, inner, rules, a, b, dimensions, is_required: true)
+    :array(d) => if plain is :array(p) {
+      items_are_relaxed(p, d, rules, a, b, dimensions + 1, is_required: false)
+    }
     else => type_is_relaxed(plain, declared, rules, a.element, b.element)
   }
 }

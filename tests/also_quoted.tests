@@ -1,6 +1,6 @@
 import bulkload { Options, Quoting, RangeQuoting, Rules, SetupError, Type, Value, postgres }
 import random
-import ./helpers/outcomes { row_outcome, setup_error }
+import ./helpers/outcomes { row_outcome, rules_error }
 import ./helpers/samples
 import ./helpers/shapes { half_open_range, one_column, record_of }
 
@@ -34,10 +34,6 @@ test "white space is quoted in records and ranges when `also_quoted` is empty" {
 
   span = half_open_range(:text(" a"), :text("b "))
   expect row_outcome(one_column(:range(:text)), [span], options) == `[" a","b ")`
-}
-
-fn rules_error(declared: Type, rules: Rules) -> SetupError? {
-  setup_error(one_column(declared), Options { rules })
 }
 
 test "a word with white space is ambiguous when `also_quoted` is empty" {

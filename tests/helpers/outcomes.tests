@@ -1,5 +1,5 @@
 // Says how a load, a row or a setup went, in a form that's easy to compare.
-import bulkload { Field, Load, Options, SetupError, Type, Value, Writer }
+import bulkload { Field, Load, Options, Rules, SetupError, Type, Value, Writer }
 import ./shapes { one_column, record_of }
 
 pub fn chunk_texts(load: Load) -> List<Text> {
@@ -34,6 +34,11 @@ pub fn setup_error(columns: [Field], options: Options = Options {}) -> SetupErro
   _ = writer.abandon()
   expect bulkload.write(columns, List<Int>(), _ => [], options) succeeds
   none
+}
+
+// The same, for one column under these rules.
+pub fn rules_error(declared: Type, rules: Rules) -> SetupError? {
+  setup_error(one_column(declared), Options { rules })
 }
 
 // Checks that a declaration is refused before any row is written, wherever it stands.
