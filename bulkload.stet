@@ -10,11 +10,10 @@ import ./collector { Collector }
 import ./conversions
 import ./copy_text
 import ./json_text
-import ./layout
 import ./line_map
 import ./options
 import ./quoting
-import ./row
+import ./row { RowFormat }
 import ./setup
 import ./values
 import ./writer
@@ -62,22 +61,21 @@ pub fn write<Record: Any, E>(
   }
 
   // Just the records that fit are written, in order, and the maps and rejections lead back to them.
-  spec layouts = layout.of_fields(columns, options.rules)
-  spec marker = options.missing_marker.bytes
-  spec wanted =
-    records.map(record => row.line_for(layouts, marker, options.max_row_bytes, values_of(record)))
+  spec format = RowFormat.new(columns, options)
+  spec wanted = records.map(record => format.line_for(values_of(record)))
+  claim if succeeds { format.follows(columns, options) }
   claim if succeeds {
     collector.is_load_of(result, wanted, options.max_chunk_bytes)
   }
 
-  claim if succeeds { copy_text.is_marker(marker) }
+  claim if succeeds { copy_text.is_marker(options.missing_marker.bytes) }
 
   var load = Collector.new(Chunker.new(columns, options))
   spec fresh = load.output
   for done, record in records {
     invariant load.output.has_setup_of(fresh) and load.wanted.size == done
     invariant every i in 0..done {
-      values_of(records[i]) returns found and load.wanted[i] == fresh.line_for(found)
+      values_of(records[i]) returns found and load.wanted[i] == fresh.row.format.line_for(found)
     }
 
     load.add(values_of(record))

@@ -1,10 +1,9 @@
 // Gathers rows into chunks, each with a map of which record its lines came from. Both a Writer and
 // `write` are built on this.
 
-import ./layout
 import ./line_map { LineMap }
 import ./options { Options }
-import ./row { RowWriter }
+import ./row { RowFormat, RowWriter }
 import ./setup { SetupError }
 import ./values { Field, Problem, Value }
 
@@ -35,16 +34,15 @@ pub type Chunker {
   claim every method { @has_setup_of(old self) }
 
 pub fn Chunker.new(columns: [Field], options: Options) -> Chunker fails SetupError {
-  marker = setup.marker_for(options.missing_marker)
   Chunker {
-    row: RowWriter.new(layout.of_fields(columns, options.rules), marker, options.max_row_bytes),
+    row: RowWriter.new(RowFormat.new(columns, options)),
     max_chunk_bytes: options.max_chunk_bytes,
   }
 }
 
 // Adds the row of the record at `source`, and returns the current chunk if it has no room for it.
 pub fn Chunker.add(edit self, source: Size, values: [Value]) -> Chunk? fails Rejection {
-  claim if @line_for(values) is some(line) {
+  claim if @row.format.line_for(values) is some(line) {
     succeeds and @row.line == line
   } else {
     fails rejection and rejection.source == source
@@ -55,7 +53,7 @@ pub fn Chunker.add(edit self, source: Size, values: [Value]) -> Chunk? fails Rej
   }
 
   full = if @pending.bytes.size + @row.line.size > @max_chunk_bytes { @flush() } else { none }
-  proof row.has_one_newline(@row.line, @row.columns.size)
+  proof row.has_one_newline(@row.format, @row.line)
   @pending.bytes.extend(@row.line)
   @pending.lines.add_line(source)
   full
@@ -66,13 +64,6 @@ pub fn Chunker.flush(edit self) -> Chunk? {
   replace(edit @pending, Chunk {})
 }
 
-pub spec fn Chunker.line_for(self, values: [Value]) -> [u8]? {
-  row.line_for(@row.columns, @row.marker.text.bytes, @row.max_bytes, values)
-}
-
 pub spec fn Chunker.has_setup_of(self, other: Chunker) -> Bool {
-  identical(@row.columns, other.row.columns)
-    and @row.marker.text == other.row.marker.text
-    and @row.max_bytes == other.row.max_bytes
-    and @max_chunk_bytes == other.max_chunk_bytes
+  identical(@row.format, other.row.format) and @max_chunk_bytes == other.max_chunk_bytes
 }

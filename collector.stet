@@ -32,10 +32,10 @@ pub fn Collector.new(take output: Chunker) -> Collector {
 }
 
 pub fn Collector.add(edit self, values: [Value]) {
-  claim @wanted == old @wanted + [(old @output).line_for(values)]
+  claim @wanted == old @wanted + [(old @output).row.format.line_for(values)]
   claim @output.has_setup_of(old @output)
 
-  spec line = @output.line_for(values)
+  spec line = @output.row.format.line_for(values)
   proof later_records_change_nothing(@output.pending, @wanted, line)
   prove every chunk in @chunks { holds_its_lines(chunk, @wanted + [line]) } by {
     later_records_change_nothing(chunk, @wanted, line)

@@ -1,10 +1,9 @@
-import ./options { postgres }
 import ./tests/helpers/shapes { columns_of }
 import ./values { Type }
 
 fn writer_for(types: [Type], max_bytes: Int, marker: Str = `\N`) -> RowWriter {
-  checked = Marker.new(marker) else panic("not a marker")
-  RowWriter.new(layout.of_fields(columns_of(types), postgres), checked, max_bytes)
+  options = Options { max_row_bytes: max_bytes, missing_marker: marker }
+  RowWriter.new(RowFormat.new(columns_of(types), options))
 }
 
 fn line_of(types: [Type], row: [Value], max_bytes: Int = 1000) -> Text {

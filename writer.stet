@@ -1,10 +1,9 @@
 // Streams a load one record at a time, and keeps track of which record each line came from.
 
 import ./chunker { Chunk, Chunker, Rejection }
-import ./layout
 import ./line_map { LineMap }
 import ./options { Options }
-import ./row
+import ./row { RowFormat }
 import ./setup { SetupError }
 import ./values { Field, Value }
 
@@ -40,10 +39,8 @@ pub data Abandoned { discarded_rows: Size, lines: LineMap }
 
 pub fn Writer.new(columns: [Field], options: Options = Options {}) -> Writer fails SetupError {
   claim if succeeds {
-    layout.describes_fields(result.chunker.row.columns, columns, options.rules)
-      and identical(result.chunker.row.columns, layout.of_fields(columns, options.rules))
-      and result.chunker.row.marker.text == options.missing_marker
-      and result.chunker.row.max_bytes == options.max_row_bytes
+    result.chunker.row.format.follows(columns, options)
+      and identical(result.chunker.row.format, RowFormat.new(columns, options))
       and result.chunker.max_chunk_bytes == options.max_chunk_bytes
   }
 
@@ -59,19 +56,18 @@ pub fn Writer.new(columns: [Field], options: Options = Options {}) -> Writer fai
 // Adds the next record's row. If the current chunk has no room for it, that chunk is handed over,
 // and the row starts a new one. After a rejection, the writer is ready for the next record.
 pub fn Writer.add(edit self, values: [Value]) -> Handover fails Rejection {
+  spec format = (old @chunker).row.format
   claim @record_count == old @record_count + 1
 
   // A row is accepted exactly if it fits and isn't too long, and its line is that of its values.
-  claim if @chunker.line_for(values) is some(line) {
+  claim if format.line_for(values) is some(line) {
     succeeds and @chunker.row.line == line
   } else {
     fails rejection and rejection.source == old @record_count
   }
 
   // The database reads back the values that were given.
-  claim if succeeds {
-    row.reads_as(@chunker.row.columns, @chunker.row.marker.text.bytes, @chunker.row.line, values)
-  }
+  claim if succeeds { format.reads_as(@chunker.row.line, values) }
 
   // A rejected row leaves nothing behind.
   claim if fails {
@@ -79,7 +75,7 @@ pub fn Writer.add(edit self, values: [Value]) -> Handover fails Rejection {
   }
 
   // An accepted one adds exactly one row to the output, and loses none of the earlier ones.
-  claim if succeeds { row.is_row(@chunker.row.line, @chunker.row.columns.size) }
+  claim if succeeds { format.is_row(@chunker.row.line) }
   claim if succeeds {
     if result.chunk is some(full) {
       identical(full, old @chunker.pending) and @chunker.pending.bytes == @chunker.row.line

@@ -4,7 +4,7 @@
 import ../layout { ArrayLayout, FieldLayout, Layout, RecordLayout }
 import ../options { Rules }
 import ../quoting { Quoter }
-import ../row
+import ../row { RowFormat }
 import ../values { Field, Type, Value }
 import ./nesting
 
@@ -30,21 +30,20 @@ pub proof fn demands_change_no_byte(
   declared: [Field],
   plain: [Field],
   rules: Rules,
-  columns: [FieldLayout],
-  plain_columns: [FieldLayout],
-  marker: [u8],
-  max_bytes: Int,
+  format: RowFormat,
+  plain_format: RowFormat,
   found: [Value],
 ) {
   require are_plain_fields(plain, declared)
-  require layout.describes_fields(columns, declared, rules)
-  require layout.describes_fields(plain_columns, plain, rules)
-  claim if row.line_for(columns, marker, max_bytes, found) is some(line) {
-    row.line_for(plain_columns, marker, max_bytes, found) == line
-  }
+  require layout.describes_fields(format.columns, declared, rules)
+  require layout.describes_fields(plain_format.columns, plain, rules)
+  require plain_format.marker.text == format.marker.text, plain_format.max_bytes == format.max_bytes
+  claim if format.line_for(found) is some(line) { plain_format.line_for(found) == line }
 
-  fields_are_relaxed(plain, declared, rules, plain_columns, columns)
-  if nesting.fields_fit(columns, found) { relaxing_keeps_fields(plain_columns, columns, found) }
+  fields_are_relaxed(plain, declared, rules, plain_format.columns, format.columns)
+  if nesting.fields_fit(format.columns, found) {
+    relaxing_keeps_fields(plain_format.columns, format.columns, found)
+  }
 }
 
 // Whether `a` is written just as `b` is, and demands nothing.

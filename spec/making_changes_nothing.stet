@@ -2,7 +2,7 @@
 // spot: the same rows are accepted, and have the same lines. None of this runs.
 
 import ../layout { ArrayLayout, FieldLayout, Layout, RecordLayout }
-import ../row
+import ../row { RowFormat }
 import ../values { Bound, Value }
 import ./nesting
 
@@ -32,17 +32,11 @@ spec fn is_bound_alike(a: Bound, b: Bound) -> Bool {
   }
 }
 
-pub proof fn making_changes_nothing(
-  columns: [FieldLayout],
-  marker: [u8],
-  max_bytes: Int,
-  a: [Value],
-  b: [Value],
-) {
+pub proof fn making_changes_nothing(format: RowFormat, a: [Value], b: [Value]) {
   require are_alike(a, b)
-  claim row.line_for(columns, marker, max_bytes, a) == row.line_for(columns, marker, max_bytes, b)
+  claim format.line_for(a) == format.line_for(b)
 
-  fields_agree(columns, a, b)
+  fields_agree(format.columns, a, b)
 }
 
 // Whether two values are both missing or neither is, both fit or neither does, and have one text.
