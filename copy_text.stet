@@ -84,9 +84,10 @@ pub fn add_missing_field(edit out: List<u8>, marker: Marker) {
   out.extend(marker.text)
 }
 
-pub spec fn is_marker(text: [u8]) -> Bool { text == ['\\', 'N'] or is_word(text) }
+pub spec fn is_marker(text: [u8]) -> Bool { text == ['\\', 'N'] or is_literal(text) }
 
-spec fn is_word(text: [u8]) -> Bool {
+// Whether the database reads this just as it stands.
+spec fn is_literal(text: [u8]) -> Bool {
   every byte in text { byte is not '\\' | '\t' | '\n' | '\r' | 0 }
 }
 
@@ -184,63 +185,22 @@ pub proof fn written_reads_back(marker: [u8], field: [u8]?, rest: [u8]) {
   written_ends_nothing(marker, field)
   has_no_line_break(written(marker, field))
   if field is some(text) {
-    field_is_not_missing(marker, text)
+    text_is_not_the_marker(marker, text)
     text_reads_back(marker, text)
   }
 }
 
-proof fn text_reads_back(marker: [u8], text: [u8]) {
-  require is_marker(marker)
-  claim read_field(written(marker, text)) == text
-
-  field_reads_back(text, [])
-  if text == marker and is_word(marker) and text.size > 0 { word_is_read_as_it_is(text[1..]) }
-}
-
-proof fn word_is_read_as_it_is(text: [u8]) {
-  require is_word(text)
-  claim read_field(text) == text
-
-  if text.size > 0 { word_is_read_as_it_is(text[1..]) }
-}
-
-// Any text is read back exactly, whatever follows its field.
-pub proof fn field_reads_back(text: [u8], rest: [u8]) {
-  claim read_field(escaped(text) + rest) == text + read_field(rest)
-
-  if text.last() is some(last) {
-    field_reads_back(text[..text.size - 1], escaped_byte(last) + rest)
-  }
-}
-
-// No text is written as the mark of a missing value.
-pub proof fn field_is_not_missing(marker: [u8], text: [u8]) {
-  require is_marker(marker), can_write(marker, text)
-  claim written(marker, text) != marker
-
-  field_reads_back(text, [])
-  if is_word(marker) { word_is_read_as_it_is(marker) }
-}
-
-// Neither a marker nor a text that's spelled like it ends its field, its row or the load.
+// Nothing that's written for a field, whatever its text and even if it's missing, ends that field,
+// its row or the load.
 pub proof fn written_ends_nothing(marker: [u8], field: [u8]?) {
   require is_marker(marker)
   claim stays_in_row(written(marker, field))
   claim not written(marker, field).has('\t')
 
-  if field is some(text) { field_ends_nothing(text) }
+  if field is some(text) { escaped_ends_nothing(text) }
 }
 
-// No text ends its field, its row or the load.
-pub proof fn field_ends_nothing(text: [u8]) {
-  claim stays_in_row(escaped(text))
-  claim not escaped(text).has('\t')
-
-  if text.last() is some(last) {
-    field_ends_nothing(text[..text.size - 1])
-    joining_stays_in_row(escaped(text[..text.size - 1]), escaped_byte(last))
-  }
-}
+// row.stet uses these two to join fields into a line.
 
 pub proof fn joining_stays_in_row(a: [u8], b: [u8]) {
   require stays_in_row(a), stays_in_row(b)
@@ -257,5 +217,48 @@ pub proof fn has_no_line_break(input: [u8]) {
 
   if input.first() is some(first) {
     has_no_line_break(input[if first == '\\' { 2 } else { 1 }..])
+  }
+}
+
+// The rest are steps toward `written_reads_back` and `written_ends_nothing`.
+
+proof fn text_reads_back(marker: [u8], text: [u8]) {
+  require is_marker(marker)
+  claim read_field(written(marker, text)) == text
+
+  escaped_reads_back(text, [])
+  if text == marker and is_literal(marker) and text.size > 0 { literal_is_read_as_it_is(text[1..]) }
+}
+
+proof fn literal_is_read_as_it_is(text: [u8]) {
+  require is_literal(text)
+  claim read_field(text) == text
+
+  if text.size > 0 { literal_is_read_as_it_is(text[1..]) }
+}
+
+proof fn escaped_reads_back(text: [u8], rest: [u8]) {
+  claim read_field(escaped(text) + rest) == text + read_field(rest)
+
+  if text.last() is some(last) {
+    escaped_reads_back(text[..text.size - 1], escaped_byte(last) + rest)
+  }
+}
+
+proof fn text_is_not_the_marker(marker: [u8], text: [u8]) {
+  require is_marker(marker), can_write(marker, text)
+  claim written(marker, text) != marker
+
+  escaped_reads_back(text, [])
+  if is_literal(marker) { literal_is_read_as_it_is(marker) }
+}
+
+proof fn escaped_ends_nothing(text: [u8]) {
+  claim stays_in_row(escaped(text))
+  claim not escaped(text).has('\t')
+
+  if text.last() is some(last) {
+    escaped_ends_nothing(text[..text.size - 1])
+    joining_stays_in_row(escaped(text[..text.size - 1]), escaped_byte(last))
   }
 }
