@@ -7,7 +7,7 @@ record that was left out.
 
 Add it to your project with `stet add PATH/TO/THIS/FOLDER local/bulkload`.
 
-```stet
+```stet file=load_posts.stet
 import local/bulkload { Field, Value, value }
 
 data Post { id: Int, tags: List<Text?> }
@@ -30,7 +30,7 @@ fn main() {
   // Prints 7, a tab, and {NULL,"","NULL","a\\"b"}
   for chunk in load.chunks { Stdout.write(chunk.bytes) }
 
-  // The database's "line 1" is posts[1].
+  // Logs "line 1 is post 7".
   if load.lines.source_of(1) is some(source) { Log.line("line 1 is post {posts[source].id}") }
 }
 ```
@@ -51,7 +51,7 @@ on every path, by `finish` or `abandon`, and can't use it afterwards. Each chunk
 `Handover`, and you have to call `take_chunk` on each of those, which gives the chunk or none.
 Otherwise `stet check` refuses your program.
 
-```stet
+```stet file=stream_posts.stet
 import io
 import local/bulkload { Field, Finished, Value, Writer, value }
 
@@ -86,6 +86,7 @@ fn print_posts(posts: [Post]) {
   Log.line("sent {lines.line_count} of {record_count} posts")
 }
 
+// Logs "sent 100000 of 100000 posts".
 fn main() { print_posts(List.filled_by(100_000, id => Post { id, tags: ["a", "b c"] })) }
 ```
 
@@ -133,7 +134,7 @@ return one that borrows text which it has just made. Use `:made_text(s)` or `:ma
 in `values_of` or in your type's `to_value`. They own what they hold, can stand wherever `:text` or
 `:bytes` can, and are treated just the same.
 
-```stet
+```stet file=made_json.stet
 import json { Json }
 import local/bulkload { Field, Value, value }
 
@@ -164,7 +165,7 @@ yours that puts such a value inside another has to `take` it.
 Six more types say what your table would refuse or alter. They can stand wherever a type can, at any
 depth. They only decide whether a row is accepted, and it's written as it would be without them.
 
-```stet
+```stet file=demands.stet
 // create type status as enum ('new', 'paid', 'sent');
 // create type item as (sku varchar(12), price numeric(5,2));
 // create table orders (id uuid not null, status status not null, items item[], extra jsonb);
@@ -268,7 +269,7 @@ Set `missing_marker` to the `NULL` of your `COPY` command. Nothing checks that t
 | `COPY people FROM STDIN (ENCODING 'UTF8', NULL 'NULL')` | `Options { missing_marker: "NULL" }` |
 | `COPY people FROM STDIN (ENCODING 'UTF8', NULL '')` | `Options { missing_marker: "" }` |
 
-```stet
+```stet file=null_marker.stet
 // COPY people FROM STDIN (ENCODING 'UTF8', NULL 'NULL')
 import local/bulkload { Field, Options, value }
 
