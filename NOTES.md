@@ -28,9 +28,10 @@ None.
 The setup:
 - The caller can change the quoting rules of each container. Of the row around them, only the marker
   for a missing column can change.
-- The marker is checked before the columns are, and even if no column can be missing.
+- The marker is checked before the columns are, and even if no column can be missing. Its error is
+  `:invalid_missing_marker`.
 - Only the quoting rules of containers that the columns use are checked. If one's rules are ambiguous
-  and its `also_quoted` isn't ASCII either, the error is the one about ASCII.
+  and its `also_quoted` isn't ASCII either, the error is `:non_ascii_also_quoted`.
 - A container's marks all have to differ, except that the escape may be the quote. So ranges can't be
   written as `]1,2[`. A mark may be white space, but a NUL is refused as ambiguous.
 - A word for a missing element or an empty range is ambiguous if it has a NUL, or a character that
@@ -49,7 +50,8 @@ Values:
 - A JSON number's length includes its signs, point and exponent. Its exponent is the one that's
   written, so `1e0001000` is accepted and `0e1001` isn't. A byte order mark isn't white space.
 - When a column's text is just the marker, its first character is written in octal if it's ASCII, and
-  otherwise after a backslash.
+  otherwise after a backslash. Empty text under an empty marker is rejected as `:would_be_missing`,
+  but inside a container it's quoted as usual.
 
 Which problem a rejection names:
 - It names only the first in its row, and never repeats the value. A row is `:too_large` as soon as

@@ -1,11 +1,20 @@
 # bulkload
 
-A Stet package that writes typed rows as the text that PostgreSQL's `COPY … FROM STDIN` reads. Arrays,
-records and ranges can be nested in each other, and each level gets its own quotes and escapes. You
-get back chunks of whole rows, a map from line numbers to your records, and the reason for each
-record that was left out.
+This Stet package loads your records into PostgreSQL, by writing them as the text that
+`COPY … FROM STDIN` reads. Arrays, records and ranges can be nested in each other, and each level gets
+its own quotes and escapes. You get back chunks of whole rows, a map from line numbers to your
+records, and the reason for each record that was left out. Sending the chunks is up to you.
 
-Add it to your project with `stet add PATH/TO/THIS/FOLDER local/bulkload`.
+## Load a table
+Make a project, and add the package to it.
+
+```sh
+stet new . tool empty
+stet add PATH/TO/THIS/FOLDER local/bulkload
+```
+
+Save this as src/main.stet. It describes the columns, turns each record into values, and prints a
+script for psql.
 
 ```stet file=load_posts.stet
 import local/bulkload { Field, Value, value }
@@ -26,30 +35,72 @@ fn main() {
   // Logs "record 0, at id: the value is outside its type's range".
   for rejection in load.rejections { Log.line("{rejection}") }
 
-  // Send these after COPY posts FROM STDIN (ENCODING 'UTF8').
-  // Prints 7, a tab, and {NULL,"","NULL","a\\"b"}
+  Console.print("BEGIN;")
+  Console.print("CREATE TABLE posts (id integer, tags text[]);")
+  Console.print("COPY posts FROM STDIN (ENCODING 'UTF8');")
   for chunk in load.chunks { Stdout.write(chunk.bytes) }
+  Console.print(`\.`)
+  Console.print("COMMIT;")
 
-  // Logs "line 1 is post 7".
+  // If the database complains about a line, this finds its record. Logs "line 1 is post 7".
   if load.lines.source_of(1) is some(source) { Log.line("line 1 is post {posts[source].id}") }
 }
 ```
 
-demo/main.stet is a longer example, with records and ranges inside an array.
+`stet run src/main.stet` prints this, with a tab after the 7.
 
-## Chunks and line numbers
-The chunks are UTF-8, and have no `COPY` command or end marker. **Name the encoding in your command,**
-as in `COPY posts FROM STDIN (ENCODING 'UTF8')`. Otherwise PostgreSQL uses the connection's, and if
-that's another one, it can garble text or end the load early, with no error.
+```text file=load_posts.sql
+BEGIN;
+CREATE TABLE posts (id integer, tags text[]);
+COPY posts FROM STDIN (ENCODING 'UTF8');
+7	{NULL,"","NULL","a\\"b"}
+\.
+COMMIT;
+```
 
-If you send all the chunks as one `COPY`, look up a line in `load.lines`. If you send each as its
-own, use `chunk.lines`. Lines count from 1, and records from 0, with the rejected ones included.
+Pipe it to your database.
 
-## Streaming
-For more rows than fit in memory, use a `Writer`, which holds one chunk at a time. You have to end it
-on every path, by `finish` or `abandon`, and can't use it afterwards. Each chunk comes in a
-`Handover`, and you have to call `take_chunk` on each of those, which gives the chunk or none.
-Otherwise `stet check` refuses your program.
+```sh
+stet run src/main.stet | psql -v ON_ERROR_STOP=1 YOUR_DATABASE
+```
+
+The table `posts` then has one row. Its tags are a missing value, empty text, the word NULL and `a"b`.
+The other post was rejected, since its id is too large. demo/main.stet is a longer example.
+
+Lines count from 1, and records from 0, with the rejected ones included. If you send each chunk as its
+own `COPY`, look up its lines in `chunk.lines`.
+
+## How data can be lost or changed
+These give no error, so guard against each one.
+- **Read the rejections.** A rejected record is left out, and the rest still load.
+- **Name the encoding in your command,** as above. The chunks are UTF-8, and PostgreSQL otherwise uses
+  the connection's encoding, which can garble text or end the load early.
+- **Match `missing_marker` to your command's `NULL`, and `rules` to your database.** Nothing checks
+  that they match, and otherwise a value can be misread. The defaults are PostgreSQL's.
+- **The empty marker rejects a row with a column of empty text,** since `NULL ''` leaves no way to
+  write that. To load it as missing, pass `:missing`.
+- **Send each chunk that you take.** `_ = added.take_chunk()` passes the check and throws the rows
+  away, though `lines` still counts them.
+- **A panic loses the rows that are waiting** in a `Writer` or a `Handover`.
+- **Declare your columns' limits as [demands](#demands),** or the database may round a number or cut
+  the spaces that end a text. `jsonb` always drops white space, and keeps the last of a repeated key.
+
+**The database can still refuse a row, and then that whole `COPY` fails.** The package doesn't check:
+- that your declarations match your table, such as an enum's labels and their order
+- constraints such as `UNIQUE`, `CHECK` and foreign keys, or the syntax of a type passed as `:text`
+- the order of bounds that are plain or limited text, JSON, arrays, records or ranges
+- text for a database that isn't in UTF-8, which may lack a character or count in bytes
+- a value's size once it's stored, so lower `max_row_bytes` if yours could be huge. PostgreSQL allows
+  1 GiB, 134,217,727 elements in an array, and 256 MiB of `jsonb`. Version 15 refused a JSON array of
+  16,777,217 zeros, which is only 34 MB of text.
+
+**As Wasm, lower `max_row_bytes` to 100,000,000.** At the default, a huge row can use up the memory
+before it's rejected. Go lower still if your program holds much else, or its host limits its memory.
+
+## Stream a large load
+`write` keeps all of a load's chunks, while a `Writer` holds one at a time. `stet check` refuses your
+program unless you end each `Writer` on every path, don't use it afterwards, and call `take_chunk` on
+each `Handover` that it returns. That call gives a chunk or none.
 
 ```stet file=stream_posts.stet
 import io
@@ -90,22 +141,14 @@ fn print_posts(posts: [Post]) {
 fn main() { print_posts(List.filled_by(100_000, id => Post { id, tags: ["a", "b c"] })) }
 ```
 
-| Call | When | It returns |
-|-|-|-|
-| `add` | for each record | a `Handover` of the chunk that had no room for this row, or of none |
-| `finish` | after the last record | `last_chunk`, a `Handover` of the rows that were waiting, or of none; the whole load's `lines`; and `record_count`, which includes the rejected records |
-| `abandon` | when the load has failed | `discarded_rows`, the number of waiting rows that it threw away; and `lines` as it stood, with those rows as its last lines |
-| `flush` | to get the waiting rows early | a `Handover` of their chunk, or of none. It doesn't end the `Writer`. |
+- `add` hands over the chunk that had no room for this row, if any.
+- `flush` hands over the waiting rows early, and doesn't end the `Writer`.
+- `finish` ends a load, and hands over its last rows. Its `record_count` includes rejected records.
+- `abandon` ends a failed load, and throws the waiting rows away. They're the last `discarded_rows` of
+  its `lines`. That counts no chunk that's been handed over, even one that you haven't taken yet.
 
-**The check stops at `take_chunk`.** What that returns is an ordinary value, and sending it is up to
-you. So `_ = added.take_chunk()` passes, and throws the rows away. `discarded_rows` counts no chunk
-that's been handed over, whether or not you've taken it yet.
-
-A panic skips both endings, so the waiting rows are lost, and so are those in a `Handover`. A web page
-can't hold a `Writer` or a `Handover` across an `await`, but it can use `write`.
-
-Until it ends, `writer.lines` maps the whole load so far. test/large_load.stet wrote 10 million nested
-rows (1.4 GB) this way in 16 seconds and 2 MB of memory, counting the time to make and check them.
+Until it ends, `writer.lines` maps the load so far. A web page can't hold a `Writer` or a `Handover`
+across an `await`, but it can use `write`.
 
 ## Types and values
 | Type | Value | Or convert with |
@@ -125,14 +168,11 @@ rows (1.4 GB) this way in 16 seconds and 2 MB of memory, counting the time to ma
 
 A row is rejected for a value of the wrong type, a wrong number of fields, a ragged array, an array
 of empty arrays, a number or date outside its type, a NUL in text, a range bound that's `:missing`,
-bounds in the wrong order, its size, a demand that it doesn't meet, or a column of empty text when
-`missing_marker` is empty.
+bounds in the wrong order, its size, or a demand that it doesn't meet.
 
-### Text and bytes that you make
-`:text`, `:bytes` and `value` borrow what you give them, so they copy nothing, and a function can't
-return one that borrows text which it has just made. Use `:made_text(s)` or `:made_bytes(b)` for that,
-in `values_of` or in your type's `to_value`. They own what they hold, can stand wherever `:text` or
-`:bytes` can, and are treated just the same.
+`:text`, `:bytes` and `value` borrow what you give them. To return text or bytes that you've just made,
+use `:made_text(s)` or `:made_bytes(b)`, which own what they hold and are otherwise the same. A helper
+of yours that puts such a value inside another has to `take` it.
 
 ```stet file=made_json.stet
 import json { Json }
@@ -158,12 +198,18 @@ fn main() {
 }
 ```
 
-For a list, make each element, as in `:array(ids.map(id => :made_text("row {id}")))`. A helper of
-yours that puts such a value inside another has to `take` it.
+### Demands
+Six more types say what your table would refuse or alter. They can stand at any depth, and only
+decide whether a row is accepted.
 
-## Demands
-Six more types say what your table would refuse or alter. They can stand wherever a type can, at any
-depth. They only decide whether a row is accepted, and it's written as it would be without them.
+| Type | It takes | Or else `rejection.problem` is |
+|-|-|-|
+| `:required(T)` | any value of T but `:missing` | `:missing_required` |
+| `:limited_text(n)` | text of at most n code points, spaces included | `:text_too_long(n)` |
+| `:limited_numeric(p, s)` | a decimal that needs at most p − s digits before the point, and s after it | `:number_too_large(p - s)` or `:would_be_rounded(s)` |
+| `:enum(labels)` | text that equals a label exactly | `:unknown_label` |
+| `:uuid` | text of 32 hex digits in either case, with no hyphens or grouped 8-4-4-4-12 | `:invalid_uuid` |
+| `:json`, for json or jsonb | text that's exactly one JSON value, by RFC 8259 | `:invalid_json(why)`, of a `JsonProblem` |
 
 ```stet file=demands.stet
 // create type status as enum ('new', 'paid', 'sent');
@@ -197,77 +243,35 @@ fn main() {
 }
 ```
 
-| Type | It takes | Or else `rejection.problem` is |
-|-|-|-|
-| `:required(T)` | any value of T but `:missing` | `:missing_required` |
-| `:limited_text(n)` | text of at most n code points, spaces included | `:text_too_long(n)` |
-| `:limited_numeric(p, s)` | a decimal that needs at most p − s digits before the point, and s after it | `:number_too_large(p - s)` or `:would_be_rounded(s)` |
-| `:enum(labels)` | text that equals a label exactly | `:unknown_label` |
-| `:uuid` | text of 32 hex digits in either case, with no hyphens or grouped 8-4-4-4-12 | `:invalid_uuid` |
-| `:json`, for json or jsonb | text that's exactly one JSON value, by RFC 8259 | `:invalid_json(why)`, of a `JsonProblem` |
-
 - `:required` is about that one place. A required array or record may be empty or have missing parts,
   and a required field asks nothing of a record that's missing. On a range's bound or an array's inner
   row, it changes nothing.
 - Leading zeros, and zeros that end a fraction, don't count as digits.
 - JSON may repeat a key, and its `null` isn't missing. It can't have the escape `\u0000`, an escaped
-  surrogate outside a pair, more than 1,000 levels of arrays and objects, or a number that's over
-  1,000 characters long or has an exponent beyond ±1,000.
+  surrogate outside a pair, more than 1,000 levels, or a number that's over 1,000 characters long or
+  has an exponent beyond ±1,000. Only `max_row_bytes` limits its size.
 - A range's bounds have to be in the order of an enum's labels, or of a uuid's 128-bit value.
-- You get a `SetupError` before any row is written unless n is at least 1, p is from 1 to 1,000 and s
-  is from 0 to p, and an enum has labels that all differ and have no NUL.
-
-## What the database can still refuse
-The database can still refuse a row, and **then that whole `COPY` fails.** The line map leads from its
-message to your record. The package doesn't check:
-- that your declarations match your table, such as an enum's labels and their order
-- your other constraints, such as `UNIQUE`, `CHECK` and foreign keys, or the syntax of a type that you
-  pass as plain `:text`
-- the order of bounds that are plain or limited text, JSON, arrays, records or ranges
-- text in a database whose own encoding isn't UTF-8, which may lack a character or count in bytes
-- the size that a value takes once it's stored. PostgreSQL allows 1 GiB, and 134,217,727 elements in
-  an array. A line that's well within the default `max_row_bytes` can exceed those, so lower it if
-  your arrays could be that long.
-- the size of a JSON value, which has no limit of its own, so use `max_row_bytes` to set one. `jsonb`
-  allows only 256 MiB as stored, and short values reach its limits much sooner: PostgreSQL 15 loaded
-  an array of 16,777,216 zeros, which is 34 MB, and refused one with a zero more.
-
-`jsonb` also keeps only the last of a repeated key, and drops white space.
+- n has to be at least 1, p from 1 to 1,000 and s from 0 to p. An enum needs labels, which all differ
+  and have no NUL.
 
 ## Options
-`write` and `Writer.new` take an `Options` as their last argument.
+`write` and `Writer.new` take an `Options` as their last argument. A type or an option that can't work
+fails with a `SetupError`, before any row is written.
 
-| Field | Default | |
+| Field | Default | What it does |
 |-|-|-|
 | `max_chunk_bytes` | 1 MiB | A row that's longer gets a chunk of its own. |
-| `max_row_bytes` | 10^9 | A longer row is rejected. Each level of nesting can double a value's size. However wide or deep a row is, its buffers hold at most six times this limit, plus about 500 bytes. Lower it for Wasm. |
-| `rules` | `postgres` | The `Quoting` of arrays, records and ranges: brackets, separator, quote, escape, the word for a missing element, and other characters that need quotes. |
-| `missing_marker` | `\N` | What's written for a missing column. See below. |
-
-**As Wasm, lower `max_row_bytes` to 100,000,000.** The default is more than Wasm's memory can serve,
-so a huge row can stop your program with "ran out of memory" before it's rejected. That figure has
-been tried there on deep, wide and long rows, both within it and over it: up to 40 levels, 1,000
-columns, a million elements, or one value that fills the row. The same trial ran out of memory at
-300,000,000. Go lower still if your program holds much else, or its host limits its memory. `write`
-keeps all of a load's chunks, so stream a large load.
+| `max_row_bytes` | 10^9 | A longer row is rejected. Each level of nesting can double a value's size. |
+| `rules` | `postgres` | It gives the `Quoting` of arrays, records and ranges. Ambiguous rules are refused. |
+| `missing_marker` | `\N` | It's written for a missing column, and not inside a container. |
 
 To change a rule, write `Rules { ..postgres, array: Quoting { ..postgres.array, separator: '|' } }`.
-Rules that would be ambiguous fail with a `SetupError` before any row is written. Nothing checks that
-they're your database's rules.
+An element, a field or a bound is always quoted if it has a space, a tab, a line feed, a carriage
+return, a vertical tab or a form feed. `also_quoted` adds to those, and takes only ASCII.
 
-An element, a field or a bound is always quoted if it has white space: a space, a tab, a line feed, a
-carriage return, a vertical tab or a form feed. `also_quoted` only adds to those, and is empty by
-default. It takes only ASCII. Any other character fails the setup with `:non_ascii_also_quoted`, if
-your columns use that kind of container.
-
-### The marker for a missing column
-Set `missing_marker` to the `NULL` of your `COPY` command. Nothing checks that they match.
-
-| Your command | Your options |
-|-|-|
-| `COPY people FROM STDIN (ENCODING 'UTF8')` | none, or ``Options { missing_marker: `\N` }`` |
-| `COPY people FROM STDIN (ENCODING 'UTF8', NULL 'NULL')` | `Options { missing_marker: "NULL" }` |
-| `COPY people FROM STDIN (ENCODING 'UTF8', NULL '')` | `Options { missing_marker: "" }` |
+A marker other than `\N` can't have a backslash, a tab, a line feed, a carriage return or a NUL. A
+column whose text is just the marker gets an escape, so that it isn't read as missing. Markers and
+escapes count toward both limits.
 
 ```stet file=null_marker.stet
 // COPY people FROM STDIN (ENCODING 'UTF8', NULL 'NULL')
@@ -285,95 +289,67 @@ fn main() {
 }
 ```
 
-- Any marker but `\N` is refused with `:invalid_missing_marker`, before any row is written, if it has
-  a backslash, a tab, a line feed, a carriage return or a NUL.
-- It's written as you gave it, and counts toward the limits on a row and a chunk. It's only for whole
-  columns: inside an array, a record or a range, `rules` says what's written.
-- A column of any type whose text is just the marker has its first character escaped, so that it
-  isn't read as missing. That adds at most three bytes, which count too.
-- **With the empty marker, a row is rejected if a column is empty text,** as `:would_be_missing`.
-  `NULL ''` leaves no way to write that. If you want it loaded as missing, pass `:missing`. Empty text
-  inside a container is quoted as usual.
-
 ## What's proved
-These hold for any columns, quoting rules and marker that the setup accepts.
-
-Which rows are accepted:
+These hold for any columns and options that the setup accepts.
 - A row is accepted exactly if its values fit the columns, its line is within `max_row_bytes`, and it
-  has no column of empty text when the marker is empty. So a mistyped field or a ragged array is
-  always rejected, at any depth.
-- To fit, a value has to meet each demand on it, at any depth. A range of enum labels or uuids also
-  has to have its bounds in order.
-- Giving text or bytes as `:made_text` or `:made_bytes`, at any depth, changes neither whether a row
-  is accepted nor its line.
-- The setup fails if a text limit, a numeric's digits, an enum's labels or the marker breaks the rules
-  given above.
+  has no column of empty text under an empty marker. So at any depth, a mistyped field, a ragged
+  array, an unmet demand, or enum or uuid bounds in the wrong order, always reject their row.
+- An accepted row reads back as the arrays, records and bounds that you gave, with each scalar's text
+  unchanged. A missing value, an empty string and the word NULL stay apart at every depth. Inside a
+  container, a value's white space is always between quotes.
+- An accepted row is one line, with one field for each column. Nothing in a value ends its field, its
+  row or the load. Each missing column is written as your marker, and no other column is.
+- Demands don't change an accepted row's line. Making text or bytes, instead of borrowing them,
+  changes neither its line nor whether it's accepted.
+- `write`'s chunks hold the accepted records' lines, once each and in order, and nothing else. Each
+  other record has exactly one rejection, with its position. No chunk is empty, or over
+  `max_chunk_bytes` unless it's a single row.
+- A finished `Writer` has returned each accepted row once and in order, and counted every record. An
+  abandoned one has returned all but the last `discarded_rows`. It starts a new chunk only when the
+  next row doesn't fit, or you call `flush`.
+- Each line leads back to its record, in its chunk's map and the whole load's, even after a `Writer`
+  has ended. A rejected row leaves nothing in the chunks or the maps.
+- A row's buffers hold at most six times `max_row_bytes`, plus 503 bytes, even if it's rejected.
 
-What's written:
-- An accepted row reads back as the values that you gave: the same arrays, records and bounds, with
-  each scalar's text unchanged. A missing value, an empty string and the word NULL stay apart at
-  every depth. Inside a container, a value's white space is always between quotes, whatever is in
-  `also_quoted`.
-- An accepted row is exactly one line, with one field for each column. Nothing in a value is read as
-  the end of its field, its row or the load.
-- Each missing column is written as your marker, and no other column is.
-- Demands don't change an accepted row's line, by even a byte.
-- The buffers that a row is written in hold at most six times `max_row_bytes`, plus 503 bytes,
-  whether it's accepted or not.
-
-What you get back:
-- `write`'s chunks hold the lines of the accepted records, once each and in order, and nothing else.
-  Each other record has exactly one rejection. No chunk is empty, or over `max_chunk_bytes` unless
-  it's a single row.
-- A `Writer` that's finished has returned each accepted row in exactly one chunk, in order. One that's
-  abandoned has returned all but the last `discarded_rows`. It starts a new chunk only when the next
-  row doesn't fit, or you call `flush`.
-- A rejected row leaves nothing in the chunks or the line maps, and its rejection has its record's
-  position.
-- Each line leads back to its record, in its chunk's map and in the whole load's. That's still so
-  after a `Writer` has ended, and `finish` counts every record.
+It's also proved that the setup fails if a text limit, a numeric's digits, an enum's labels or the
+marker breaks the rules above.
 
 ### Where the proofs stop
-- **They're about a model of the database, and not PostgreSQL itself.** The model reads with the
-  quoting rules and the marker that you give, and converts no encoding. So if those don't match your
-  database and your `COPY` command, a value can be misread with no error. The model stops at a
-  scalar's text, and doesn't parse it. It's in spec/reading.stet, row.stet, quoting.stet and
-  copy_text.stet.
-- **An accepted row can still fail the whole `COPY`.** See "What the database can still refuse". What
-  fits is this package's own definition, in spec/nesting.stet, scalars.stet, ranges.stet, demands.stet,
-  uuids.stet and spec/json_grammar.stet.
-- **They cover returning a chunk, and not sending it.** If you take a chunk and don't send it, its
-  rows are lost, though `lines` still counts them.
-- The text of a float, a date or a timestamp is whatever Stet's library prints.
-- `write`'s loop over your records is proved only for the demo's record type and `values_of`, which
-  has no effects. What it does with each row's values is proved for any rows.
-- The limit on buffers counts the bytes in use after each value and row. It leaves out their spare
-  capacity, your own values and options, the chunks, the line maps, the rejections, and the list of up
-  to 1,000 open brackets in a JSON value.
-- It isn't proved that a call never panics. Indexes and arithmetic that aren't proved safe are checked
-  at run time, and so is the stack, whose depth follows that of your column types.
+- **They're about a model of the database, and not PostgreSQL itself.** The model reads with your
+  rules and marker, converts no encoding, and doesn't parse a scalar's text. What fits is this
+  package's own definition. The text of a float, a date or a timestamp is whatever Stet prints.
+- They cover returning a chunk, and not sending it.
+- `write`'s loop is proved only for the demo's record type and `values_of`, which has no effects. What
+  it does with each row's values is proved for any rows.
+- The limit on buffers counts the bytes in use after each value and row. It leaves out spare capacity,
+  your values and options, the chunks, the maps, the rejections, and up to 1,000 open JSON brackets.
+- It isn't proved that a call never panics. Some indexes and arithmetic are checked at run time, and
+  so is the stack, whose depth follows that of your column types.
 
 ## What's only tested
-- That the `postgres` rules are the ones that PostgreSQL's manual gives.
-- That a scalar's text parses to the same value, and that chunks are UTF-8 with no NUL. Generated
-  rows, with every type of scalar and under generated quoting rules and markers, are compared with an
-  independent reader and a separate statement of what fits.
-- That made text and bytes get the same rejection as borrowed ones.
-- That the proofs' JSON and uuids are what another parser takes them to be. Generated texts are
-  compared with Stet's own parsers.
-- A rejection's path, problem and message, which `SetupError` you get, that sound rules, types and
-  markers get none, that the default marker is `\N`, that `write` fills its chunks as a `Writer` does,
-  and the conversions by `value` and `decimal`.
-- That `stet check` refuses a caller who doesn't end a `Writer`, uses it afterwards, or doesn't take a
-  chunk. That's the language's rule for those types. test/callers.stet tries it on the streaming
-  example above, and test/dropped_chunks.stet on each call that returns a chunk.
-- The real memory that it takes to reject a row. test/row_memory.stet allows ten times the limit, for
-  wide rows, long values, long arrays, JSON and a long marker. test/wasm_rows.stet tries the limit
-  that's given for Wasm.
+- The `postgres` rules are those in PostgreSQL's manual, and the default marker is `\N`.
+- A scalar's text parses to the same value, and chunks are UTF-8 with no NUL. Generated rows, under
+  generated rules and markers, are compared with an independent reader and model.
+- The proofs' JSON and uuids are what Stet's own parsers take them to be.
+- A rejection has the right path, problem and message, whether its text is made or borrowed.
+- You get the right `SetupError`, and none for sound types and options.
+- `write` fills its chunks as a `Writer` does, and `value` and `decimal` convert correctly.
+- `stet check` refuses a caller who misuses a `Writer` or overlooks a chunk.
+- Rejecting a huge row takes under ten times `max_row_bytes` of real memory. The figure for Wasm holds
+  for 40 levels, 1,000 columns, a million elements, or one value that fills the row. The same rows ran
+  out of memory at 300,000,000.
+- The examples above print what they say. No test pipes them to psql, since none needs a database.
 
-The tests need no database. As a one-time check, some 23,000 generated rows of 900 random types were
-tried on PostgreSQL 15. Each row that loaded matched the same value built in SQL, and each that the
-package rejected was refused there too. The only others were ranges whose bounds were text or
-containers, in the wrong order. That was before the demands and `missing_marker` were added, and those
-haven't been tried on a database. The escapes for text that's spelled like the marker follow the
-format as PostgreSQL documents it.
+Generated rows have twice been loaded into PostgreSQL 15 by hand, and each that loaded matched the same
+value built in SQL. The first trial had some 23,000 rows of 900 types. The database refused each row
+that the package rejected, and otherwise only ranges of text or containers in the wrong order. The
+second had 14,770 rows under the default quoting rules, with demands, markers and made text among them.
+
+## Where things are
+- The code that runs is at the top, and callers import bulkload.stet. A file's `spec` and `proof`
+  functions are only for its claims. Those in row.stet, quoting.stet and copy_text.stet model the
+  database, with spec/reading.stet.
+- Nothing in spec/ runs. It says what fits and what's written, and holds the longer proofs.
+- A module's tests are beside it. tests/ uses the package as a caller does, and tests/helpers/ has what
+  the tests share. The scripts in test/ run these examples and the largest inputs.
+- NOTES.md has the rules that must always hold, and the finer ones that aren't here.

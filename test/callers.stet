@@ -34,7 +34,7 @@ fn examples() -> List<Example> {
   [
     Example {
       file: "load_posts.stet",
-      printed: "7\t" + `{NULL,"","NULL","a\\"b"}` + "\n",
+      printed: readme_block("text file=load_posts.sql"),
       logged: ["record 0, at id: the value is outside its type's range", "line 1 is post 7"],
     },
     Example {
@@ -54,11 +54,14 @@ fn examples() -> List<Example> {
   ]
 }
 
-fn source_of(file: Str) -> Text {
+// What's in the block of README.md whose fence has this label.
+fn readme_block(label: Str) -> Text {
   readme = io.read_text("README.md")
-  rest = readme.cut_text("```stet file={file}\n").1 else panic("README.md has no {file}")
+  rest = readme.cut_text("```{label}\n").1 else panic("README.md has no block for {label}")
   rest.cut_text("```").0
 }
+
+fn source_of(file: Str) -> Text { readme_block("stet file={file}") }
 
 fn expect_success(run: RunResult) {
   if run.code() != 0 {
