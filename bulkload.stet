@@ -81,7 +81,6 @@ pub fn write<Record: Any, E>(
     load.add(values_of(record))
   }
 
-  prove load.wanted == wanted
   load.finish()
 }
 

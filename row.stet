@@ -53,6 +53,7 @@ pub fn RowWriter.write(edit self, values: [Value]) fails Flaw {
   encoder.check_field_count(@format.columns, values)
   @line.clear()
   for index, column in @format.columns {
+    // What's written so far, and what's left to write, always make up the whole line.
     invariant @line + @format.line_from(values, index) == @format.line_from(values, 0)
 
     value = values[index]
